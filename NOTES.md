@@ -1,0 +1,22 @@
+# Notes
+
+## Open questions
+- **Whose request covers a grant?** The spec says "granted time outside every request". We take that
+  as every request by the same mission at the same station, so a grant of time that only another
+  mission asked for is reported too.
+- **Should such time be drawn at all?** The spec says "never silently drawn". We report it and leave
+  it out of the picture, so that everything shown as granted was asked for.
+- **What makes time contested?** We take "two missions wanted the same antenna" as requests by two
+  different missions. It stays contested once it's granted to one of them. A grant that overlaps
+  another mission's time without a request of its own is reported, and isn't a contest.
+
+## Rules that must always hold
+1. A pass covers exactly the seconds that it shares with a pixel's span, and across a row those add
+   up to its length within the day.
+2. A second is contested just when two different missions requested it at that station. Passes that
+   only share an endpoint never are.
+3. Every second that a mission was granted without asking is reported under that mission, and is
+   never drawn as granted.
+4. A pixel blends the colors by their shares of its span, with no second counted twice, and its
+   channels stay between 0 and 255.
+5. The picture's header matches its width and height.
