@@ -1,0 +1,3 @@
+# Station Contention Picture
+
+Draws a PPM timeline of each shared ground station's day.
