@@ -20,3 +20,9 @@
 4. A pixel blends the colors by their shares of its span, with no second counted twice, and its
    channels stay between 0 and 255.
 5. The picture's header matches its width and height.
+
+## Other rules
+- Names that differ only in case, in the spaces around them or in how an accent is encoded are the
+  same station or mission. The first spelling is the one that's shown.
+- A pass that ends where it starts is allowed, and covers nothing.
+- Columns of the CSV may come in any order, and extra ones are ignored.

@@ -4,7 +4,7 @@ pub const length = 86_400
 
 // The seconds from `start` up to, but not including, `end`. They count from the start of the day,
 // and may lie outside it.
-pub data Interval { start: Int, end: Int } where start <= end, "the end is before the start"
+pub data Interval { start: Int, end: Int } where start <= end
 
 pub spec fn Interval.has(self, second: Int) -> Bool { @start <= second < @end }
 

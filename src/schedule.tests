@@ -1,0 +1,52 @@
+const header = "station,mission,kind,start,end\n"
+
+fn refusal(text: Str) -> Text {
+  _ = read(text) catch e { return "line {e.line}: {e.message}" }
+  "accepted"
+}
+
+test "passes are grouped by station and mission, in order of name" {
+  rows = "Troll,Terra,grant,5,9\nKiruna,Terra,request,-3,4\nTroll,Aqua,request,1,2\nTroll,Terra,request,7,7"
+  expect read(header + rows) == [
+    Station {
+      name: "Kiruna",
+      missions: [Mission { name: "Terra", requests: [Interval { start: -3, end: 4 }] }],
+    },
+    Station {
+      name: "Troll",
+      missions: [
+        Mission { name: "Aqua", requests: [Interval { start: 1, end: 2 }] },
+        Mission {
+          name: "Terra",
+          requests: [Interval { start: 7, end: 7 }],
+          grants: [Interval { start: 5, end: 9 }],
+        },
+      ],
+    },
+  ]
+}
+
+test "a name is the same in any case, and keeps its first spelling" {
+  stations = read(header + "Tromsø,Aqua,request,0,1\n TROMSØ , aqua , grant , 0 , 1\n")
+  expect stations.map(station => station.name) == ["Tromsø"]
+  expect stations[0].missions.map(mission => mission.name) == ["Aqua"]
+}
+
+test "columns are found by name, and others are ignored" {
+  expect read("\u{feff}end,start,note,kind,mission,station\r\n2,1,late,grant,Aqua,Troll\r\n")
+    == read(header + "Troll,Aqua,grant,1,2\n")
+}
+
+test "a mistake is refused with its line" {
+  expect refusal(header + "a,b,grant,0,1\n\na,b,grant,2,1\n")
+    == "line 4: the end is before the start"
+  expect refusal(header + "a,b,booked,0,1\n") == "line 2: kind: must be request or grant"
+  expect refusal(header + "a,b,grant,0.5,1\n") == "line 2: start: must be a whole number"
+  expect refusal(header + "a,b,grant,0,99999999999999999999\n")
+    == "line 2: end: must be a whole number"
+  expect refusal(header + "a, ,grant,0,1\n") == "line 2: mission: can't be blank"
+  expect refusal(header + "a,b,grant,0\n")
+    == "line 2: a row has a different number of cells than the header"
+  expect refusal("station,kind,start,end\na,grant,0,1\n")
+    == "line 2: mission: there's no column with this name"
+}
