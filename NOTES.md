@@ -26,3 +26,5 @@
   same station or mission. The first spelling is the one that's shown.
 - A pass that ends where it starts is allowed, and covers nothing.
 - Columns of the CSV may come in any order, and extra ones are ignored.
+- An input with no passes is refused, since viewers can't open a picture with no height.
+- The picture is never saved over the input file.

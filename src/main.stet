@@ -1,5 +1,73 @@
-import ./day
+// The command: reads a day's passes, and writes their picture.
+import cli
+import io
+import system
+import ./day { Columns }
+import ./picture
+import ./schedule { Station }
+import ./timeline { Timeline }
 
-fn main() {
-  Console.print("a day has {day.Columns { span: 60 }.count()} columns")
+// Draws a day of ground-station passes as a PPM picture, with a row for each station. FILE is CSV
+// with the columns station, mission, kind (request or grant), start and end (in seconds from the
+// start of the day). With no FILE, it reads standard input.
+data Options {
+  file: cli.File?,
+  out: cli.File?,                      // save the picture here, in place of printing it
+  span: day.Span = 60,                 // the seconds in each pixel column
+  row_height: picture.RowHeight = 24,  // the height of each station's row
+}
+
+Options is cli.Cli {
+  file as "FILE",
+  out as "-o --out PICTURE",
+  span as "--span SECONDS",
+  row_height as "--row-height PIXELS"
+}
+
+type Failure = invalid(Text) | cannot_start(Text) | write_failed(Text)
+
+fn read_input(options: Options) -> List<u8> {
+  if options.file is some(file) and options.out is some(out) {
+    if io.is_same_file(file.path(), out.path()) {
+      fail Failure.cannot_start("the picture would overwrite the input")
+    }
+  }
+
+  io.reader_or_stdin(options.file?.path()).read_all()
+}
+
+fn parse(input: [u8]) -> List<Station> {
+  text = input.utf8() else fail Failure.invalid("the input isn't UTF-8")
+  stations = schedule.read(text) catch e { fail Failure.invalid("line {e.line}: {e.message}") }
+
+  // Viewers refuse a picture with no height.
+  if stations.is_empty() { fail Failure.invalid("there are no passes to draw") }
+  stations
+}
+
+fn run(options: Options) {
+  input = read_input(options) catch io.Error(e) { fail Failure.cannot_start("{e}") }
+  stations = parse(input)
+  timelines = stations.map(station => Timeline.of(station.missions))
+  image = picture.draw(timelines, Columns { span: options.span }, options.row_height)
+  io.save_or_print(options.out?.path(), add => image.write(add)) catch e {
+    fail Failure.write_failed("can't write the picture: {e}")
+  }
+}
+
+fn stop(exit_code: u8, message: Str) -> u8 {
+  io.report(exit_code, "contention: {system.unquoted_line(message)}")
+}
+
+fn main() -> u8 {
+  options = cli.read<Options>("contention") catch e { return cli.report(e) }
+  run(options) catch failure {
+    return match failure {
+      :invalid(message) => stop(1, message)
+      :cannot_start(message) => stop(2, message)
+      :write_failed(message) => stop(3, message)
+    }
+  }
+
+  0
 }

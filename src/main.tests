@@ -1,0 +1,91 @@
+// These tests run the real main on a simulated machine.
+import server/scenarios {
+  CommandResult, check_all_or_nothing, check_concurrent, read_file, read_file_bytes, run_command,
+}
+
+const header = "station,mission,kind,start,end\n"
+
+// With columns of six hours, Kiruna is requested, contested and then idle, and Troll ends granted.
+const passes = header + """
+  Troll,Aqua,request,64800,90000
+  Troll,Aqua,grant,64800,86400
+  Kiruna,Aqua,request,0,43200
+  Kiruna,Terra,request,21600,43200
+  """
+
+fn with_tool(scene: fn()) {
+  scenarios.run(main, autostart: false, files: [("day.csv", passes)], scene)
+}
+
+fn refusal(exit_code: Int, message: Str) -> CommandResult {
+  CommandResult { exit_code, stderr: "contention: {message}\n" }
+}
+
+test "the picture has a row for each station and a column for each span" with scenarios {
+  idle: List<u8> = [0x14, 0x1b, 0x26]
+  requested: List<u8> = [0x3f, 0x6f, 0xb5]
+  granted: List<u8> = [0x9b, 0xe8, 0xc8]
+  contested: List<u8> = [0xff, 0x4a, 0x1c]
+  kiruna = concat([requested, contested, idle, idle])
+  troll = concat([idle, idle, idle, granted])
+
+  with_tool(() => {
+    expect run_command("day.csv --span 21600 --row-height 2 -o day.ppm").exit_code == 0
+    expect read_file_bytes("day.ppm") == concat(["P6\n4 4\n255\n", kiruna, kiruna, troll, troll])
+  })
+}
+
+test "bad input is refused, and no picture is saved" with scenarios {
+  with_tool(() => {
+    expect run_command("-o day.ppm", input: header + "Troll,Aqua,grant,2,1")
+      == refusal(1, "line 2: the end is before the start")
+    expect run_command("-o day.ppm", input: each("", header))
+      == refusal(1, "there are no passes to draw")
+    expect run_command("-o day.ppm", input: [0xff]) == refusal(1, "the input isn't UTF-8")
+    expect run_command("night.csv -o day.ppm")
+      == refusal(2, "\"night.csv\": no such file or folder")
+    expect read_file_bytes("day.ppm") is none
+  })
+}
+
+test "options are checked" with scenarios {
+  with_tool(() => {
+    option = each("--span 0", "--span 86401", "--row-height 0", "--row-height 1001")
+    expect run_command("day.csv {option}").exit_code == 2
+  })
+}
+
+test "the picture can't overwrite the input" with scenarios {
+  with_tool(() => {
+    expect run_command("day.csv -o ./day.csv")
+      == refusal(2, "the picture would overwrite the input")
+    expect read_file("day.csv") == passes
+  })
+}
+
+test "a picture that can't be saved is an error" with scenarios {
+  with_tool(() => {
+    expect run_command("day.csv -o nowhere/day.ppm").exit_code == 3
+  })
+}
+
+test "whatever fails, the picture is saved whole or not at all" with scenarios {
+  with_tool(() => check_all_or_nothing("day.csv --span 21600 -o day.ppm"))
+}
+
+test "two runs that save the same picture don't mix" with scenarios {
+  with_tool(() => {
+    check_concurrent("day.csv --span 21600 -o day.ppm", "day.csv --span 7200 -o day.ppm")
+  })
+}
+
+// Changes one byte of a valid input, or cuts the input off there.
+test "damaged input is drawn or refused" (position: u16, new_byte: u8?) with scenarios {
+  var input = copy passes.bytes
+  at = Int(position) % input.size
+  if new_byte is some(byte) { input[at] = byte } else { input.truncate(at) }
+  with_tool(() => {
+    exit_code = run_command("--span 21600 -o day.ppm", input: input).exit_code
+    expect exit_code == if read_file_bytes("day.ppm") is none { 1 } else { 0 }
+  })
+}
