@@ -28,3 +28,7 @@
 - Columns of the CSV may come in any order, and extra ones are ignored.
 - An input with no passes is refused, since viewers can't open a picture with no height.
 - The picture is never saved over the input file.
+- Unrequested time is reported only as far as it's within the day. It isn't an error, so the exit
+  code is still 0.
+- A pass that lies wholly outside the day is counted in the report, and its station still has a row.
+- The report is written first, and if that fails there's no picture.

@@ -1,15 +1,17 @@
-// The command: reads a day's passes, and writes their picture.
+// The command: reads a day's passes, reports on them, and writes their picture.
 import cli
 import io
 import system
 import ./day { Columns }
 import ./picture
+import ./report
 import ./schedule { Station }
 import ./timeline { Timeline }
 
 // Draws a day of ground-station passes as a PPM picture, with a row for each station. FILE is CSV
 // with the columns station, mission, kind (request or grant), start and end (in seconds from the
-// start of the day). With no FILE, it reads standard input.
+// start of the day). With no FILE, it reads standard input. A report on standard error names
+// the rows, and lists granted time that wasn't requested.
 data Options {
   file: cli.File?,
   out: cli.File?,                      // save the picture here, in place of printing it
@@ -46,9 +48,16 @@ fn parse(input: [u8]) -> List<Station> {
 }
 
 fn run(options: Options) {
+  // No picture goes out unless the report has.
+  claim before io.save_or_print(_, _) { Stderr.write returned :done }
+
   input = read_input(options) catch io.Error(e) { fail Failure.cannot_start("{e}") }
   stations = parse(input)
   timelines = stations.map(station => Timeline.of(station.missions))
+  if Stderr.write(report.text(stations, timelines)) is not :done {
+    fail Failure.write_failed("can't write the report")
+  }
+
   image = picture.draw(timelines, Columns { span: options.span }, options.row_height)
   io.save_or_print(options.out?.path(), add => image.write(add)) catch e {
     fail Failure.write_failed("can't write the picture: {e}")

@@ -35,6 +35,29 @@ test "the picture has a row for each station and a column for each span" with sc
   })
 }
 
+test "time that wasn't requested is reported, and isn't drawn" with scenarios {
+  with_tool(() => {
+    expect run_command(
+      "--span 86400 --row-height 1 -o day.ppm",
+      input: header + "Troll,Aqua,grant,0,600",
+    )
+      == CommandResult {
+        stderr: """
+          row  station  requested  granted  contested
+            1  Troll          0 s      0 s        0 s
+
+          Granted without a request, and left out of the picture:
+            Aqua: 600 s
+              Troll [0, 600), from 00:00:00
+
+          """,
+      }
+
+    idle: List<u8> = [0x14, 0x1b, 0x26]
+    expect read_file_bytes("day.ppm") == concat(["P6\n1 1\n255\n", idle])
+  })
+}
+
 test "bad input is refused, and no picture is saved" with scenarios {
   with_tool(() => {
     expect run_command("-o day.ppm", input: header + "Troll,Aqua,grant,2,1")

@@ -19,14 +19,13 @@ type Draft { name: Text, missions: Map<Text, Mission> = Map() }
 
 // Returns the stations, and each one's missions, in order of name.
 pub fn read(text: Str) -> List<Station> {
-  var drafts = Map<Text, Draft>()
+  var drafts = Map<Text, Draft>(), spellings = Map<Text, Text>()
   for_each_row(text, (row, kind, interval) => {
-    edit station =
-      drafts.get_or_insert_by(unicode.name_key(row.station), () => { Draft { name: row.station } })
-    edit mission = station.missions.get_or_insert_by(unicode.name_key(row.mission), () => {
-      Mission { name: row.mission }
-    })
-
+    // A mission is spelled the same way at every station.
+    key = unicode.name_key(row.mission)
+    name = spellings.get_or_insert(key, row.mission)
+    edit station = drafts.get_or_insert(unicode.name_key(row.station), Draft { name: row.station })
+    edit mission = station.missions.get_or_insert(key, Mission { name })
     match kind {
       :request => mission.requests.push(interval)
       :grant => mission.grants.push(interval)

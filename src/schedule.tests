@@ -32,6 +32,11 @@ test "a name is the same in any case, and keeps its first spelling" {
   expect stations[0].missions.map(mission => mission.name) == ["Aqua"]
 }
 
+test "a mission has one spelling across stations" {
+  stations = read(header + "Troll,AQUA,request,0,1\nKiruna,Aqua,request,0,1\n")
+  expect stations.map(station => station.missions[0].name) == ["AQUA", "AQUA"]
+}
+
 test "columns are found by name, and others are ignored" {
   expect read("\u{feff}end,start,note,kind,mission,station\r\n2,1,late,grant,Aqua,Troll\r\n")
     == read(header + "Troll,Aqua,grant,1,2\n")
