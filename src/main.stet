@@ -16,7 +16,7 @@ data Options {
   file: cli.File?,
   out: cli.File?,                      // save the picture here, in place of printing it
   span: day.Span = 60,                 // the seconds in each pixel column
-  row_height: picture.RowHeight = 24,  // the height of each station's row
+  row_height: picture.RowHeight = 40,  // the height of each station's row
 }
 
 Options is cli.Cli {
