@@ -2,6 +2,7 @@
 import server/scenarios {
   CommandResult, check_all_or_nothing, check_concurrent, read_file, read_file_bytes, run_command,
 }
+import ./model
 
 const header = "station,mission,kind,start,end\n"
 
@@ -55,6 +56,45 @@ test "time that wasn't requested is reported, and isn't drawn" with scenarios {
 
     idle: List<u8> = [0x14, 0x1b, 0x26]
     expect read_file_bytes("day.ppm") == concat(["P6\n1 1\n255\n", idle])
+  })
+}
+
+// Spans whose boundaries fall on the model's times, beside them and well away from them.
+table ModelSpan | seconds: Int {
+  minute        | 60
+  odd           | 997
+  short         | 14_399
+  sixth         | 14_400
+  long          | 14_401
+  whole         | 86_400
+}
+
+test "the picture and the report match a model that looks at every second" (
+  first: model.Pass,
+  others: List<model.Pass>,
+  span: ModelSpan,
+) with scenarios {
+  set_time_limit(120s)
+  all_passes = [first] + others
+  (expected_header, channels) = model.picture_of(all_passes, span.seconds)
+  with_tool(() => {
+    ended = run_command(
+      "--span {span.seconds} --row-height 1 -o day.ppm",
+      input: model.csv_of(all_passes),
+    )
+    expect ended.exit_code == 0
+
+    file = read_file_bytes("day.ppm") else panic("no picture was saved")
+    pixels = file.strip_prefix(expected_header) else panic("the header is wrong")
+    expect pixels.size == channels.size
+
+    // Rounding to a byte accounts for 0.5, and the program's F32s for a little more.
+    for at, channel in channels { expect (F64(pixels[at]) - channel).abs() <= 0.501 }
+
+    findings =
+      ended.stderr.lines().filter(line => line.starts_with("  ") and not line[2].is_digit())
+    expect findings.map(line => "{line.cut_text(", from").0}")
+      == model.unrequested_lines(all_passes)
   })
 }
 
