@@ -1,0 +1,28 @@
+#!/bin/sh
+# Tries the built program, $PROGRAM, on real streams. It runs in an empty folder.
+set -eu
+
+printf 'station,mission,kind,start,end\nTroll,Aqua,request,0,43200\nTroll,Aqua,grant,0,43260\n' > day.csv
+
+# Standard output has the picture and nothing else, and the report goes to standard error.
+"$PROGRAM" --span 43200 --row-height 1 < day.csv > printed.ppm 2> report
+printf 'P6\n2 1\n255\n\233\350\310\024\033\046' | cmp - printed.ppm
+grep -qx '  Aqua: 60 s' report
+
+"$PROGRAM" day.csv --span 43200 --row-height 1 -o saved.ppm 2> report
+cmp printed.ppm saved.ppm
+
+# By default there's a column for each minute, and a row is 40 pixels high.
+"$PROGRAM" day.csv 2> report > default.ppm
+test "$(head -n 2 default.ppm)" = "$(printf 'P6\n1440 40')"
+
+if [ -e /dev/full ]; then
+  code=0
+  "$PROGRAM" day.csv -o unreported.ppm 2> /dev/full || code=$?
+  test "$code" = 3
+  test ! -e unreported.ppm
+
+  code=0
+  "$PROGRAM" day.csv > /dev/full 2> report || code=$?
+  test "$code" = 3
+fi
