@@ -29,13 +29,24 @@ Options is cli.Cli {
 type Failure = invalid(Text) | cannot_start(Text) | write_failed(Text)
 
 fn read_input(options: Options) -> List<u8> {
-  if options.file is some(file) and options.out is some(out) {
-    if io.is_same_file(file.path(), out.path()) {
+  out = options.out?.path()
+  if options.file is some(file) {
+    protect_input(io.stat(file.path()), out)
+    io.reader(file.path()).read_all()
+  } else if io.open_stdin() is some(redirected) {
+    protect_input(redirected.stat(), out)
+    redirected.read_all()
+  } else {
+    io.read_stdin()
+  }
+}
+
+fn protect_input(input: io.Stat?, out: Path?) {
+  if input is some(source) and out is some(path) and io.stat(path) is some(target) {
+    if source.is_same_file(target) {
       fail Failure.cannot_start("the picture would overwrite the input")
     }
   }
-
-  io.reader_or_stdin(options.file?.path()).read_all()
 }
 
 fn parse(input: [u8]) -> List<Station> {
@@ -50,6 +61,10 @@ fn parse(input: [u8]) -> List<Station> {
 fn run(options: Options) {
   // No picture goes out unless the report has.
   claim before io.save_or_print(_, _) { Stderr.write returned :done }
+
+  if options.out is none and Terminal.is_terminal(:output) {
+    fail Failure.cannot_start("a picture can't be printed on a terminal, so use -o PICTURE")
+  }
 
   input = read_input(options) catch io.Error(e) { fail Failure.cannot_start("{e}") }
   stations = parse(input)

@@ -126,6 +126,14 @@ test "the picture can't overwrite the input" with scenarios {
   })
 }
 
+test "the picture isn't printed on a terminal" with scenarios {
+  with_tool(() => {
+    Terminal.is_terminal.answer_next(true)
+    expect run_command("day.csv")
+      == refusal(2, "a picture can't be printed on a terminal, so use -o PICTURE")
+  })
+}
+
 test "a picture that can't be saved is an error" with scenarios {
   with_tool(() => {
     expect run_command("day.csv -o nowhere/day.ppm").exit_code == 3

@@ -16,6 +16,12 @@ cmp printed.ppm saved.ppm
 "$PROGRAM" day.csv 2> report > default.ppm
 test "$(head -n 2 default.ppm)" = "$(printf 'P6\n1440 40')"
 
+# The input is safe even when it's redirected, and it can be a pipe.
+code=0
+"$PROGRAM" -o day.csv < day.csv 2> report || code=$?
+test "$code" = 2
+cat day.csv | "$PROGRAM" 2> report | cmp - default.ppm
+
 if [ -e /dev/full ]; then
   code=0
   "$PROGRAM" day.csv -o unreported.ppm 2> /dev/full || code=$?
