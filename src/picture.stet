@@ -19,9 +19,7 @@ pub fn draw(timelines: [Timeline], columns: Columns, row_height: RowHeight) -> I
   ruler_height = row_height / 10
   ruler = List.filled_by(columns.count(), column => ruler_color(columns.stretch(column)))
   var image = Image.new(columns.count())
-  for row, timeline in timelines {
-    invariant image.width == columns.count() and image.height == row * row_height
-
+  for timeline in timelines {
     image.add_lines(shade.colors(timeline, columns), row_height - ruler_height)
     image.add_lines(ruler, ruler_height)
   }

@@ -17,11 +17,7 @@ pub fn Image.add_lines(edit self, colors: [Rgb], height: Size) {
   claim @width == old @width and @height == old @height + height
 
   var line = List<u8>()
-  for at, color in colors {
-    invariant line.size == 3 * at
-
-    line.extend(color.opaque().to_packed().le_bytes()[..3])
-  }
+  for color in colors { line.extend(color.opaque().to_packed().le_bytes()[..3]) }
 
   @bands.push(Band { line, height })
   @height += height

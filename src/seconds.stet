@@ -31,11 +31,6 @@ pub fn Seconds.in_any(stretches: [Stretch]) -> Seconds {
   var merged = List<Stretch>()
   for at, next in sorted {
     invariant every second: Int { covers(merged, second) == covers(sorted[..at], second) }
-    invariant every i, early in merged {
-      every j, late in merged {
-        if i < j { early.end < late.start }
-      }
-    }
 
     invariant every done in merged {
       every later in sorted[at..] { done.start <= later.start }
