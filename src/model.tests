@@ -1,4 +1,5 @@
 // A slow version of the program that looks at every second. It calls none of the real code.
+import random
 
 // With few names, passes often meet. These are in order of name.
 pub type Site = kiruna | troll
@@ -11,19 +12,72 @@ pub type Nudge = Int where -1 <= it <= 1
 
 fn Time.second(self) -> Int { @sixth * 14_400 + @nudge }
 
-pub data Pass { site: Site, craft: Craft, is_grant: Bool, from: Time, to: Time }
+// Short passes only meet if they're drawn close together.
+pub table Rush   | start: Int {
+  first_midnight | -900
+  morning        | 35_321
+  last_midnight  | 85_500
+}
 
-fn Pass.start(self) -> Int { min(@from.second(), @to.second()) }
-fn Pass.end(self) -> Int { max(@from.second(), @to.second()) }
+pub type Delay = Int where 0 <= it <= 1200
+pub type Start = Int where -2000 <= it <= 88_000
+
+pub type When =
+  | between(Time, Time)
+  | in_rush(Rush, delay: Delay, length: Delay)
+  | anywhere(Start, length: Delay)
+
+// `is_shouted` has the pass's names written in capitals.
+pub data Pass { site: Site, craft: Craft, is_grant: Bool, when: When, is_shouted: Bool }
+
+fn Pass.start(self) -> Int {
+  match @when {
+    :between(from, to) => min(from.second(), to.second())
+    :in_rush(rush, delay, _) => rush.start + delay
+    :anywhere(start, _) => start
+  }
+}
+
+fn Pass.end(self) -> Int {
+  match @when {
+    :between(from, to) => max(from.second(), to.second())
+    :in_rush(_, _, length) | :anywhere(_, length) => @start() + length
+  }
+}
+
+fn Pass.spell(self, name: Str) -> Text {
+  if @is_shouted { name.upper_ascii() } else { name }
+}
+
+// Generated lists are short, and their numbers are small. This is a day of 300 ordinary passes.
+pub fn busy_day(seed: Int) -> List<Pass> {
+  var rng = random.new(seed), passes = List<Pass>()
+  for _ in 0..300 {
+    passes.push(Pass {
+      site: Site.all[rng.below(2)],
+      craft: Craft.all[rng.below(3)],
+      is_grant: rng.below(2) == 0,
+      when: :anywhere(rng.below(90_000) - 2000, rng.below(1200)),
+      is_shouted: rng.below(2) == 0,
+    })
+  }
+
+  passes
+}
 
 pub fn csv_of(passes: [Pass]) -> Text {
   var text = "station,mission,kind,start,end\n"
   for pass in passes {
     kind = if pass.is_grant { "grant" } else { "request" }
-    text.add("{pass.site.name},{pass.craft.name},{kind},{pass.start()},{pass.end()}\n")
+    names = "{pass.spell(pass.site.name)},{pass.spell(pass.craft.name)}"
+    text.add("{names},{kind},{pass.start()},{pass.end()}\n")
   }
 
   text
+}
+
+fn sites_of(passes: [Pass]) -> List<Site> {
+  Site.all.filter(site => passes.any(pass => pass.site == site))
 }
 
 // For each second of the day, whether the mission has a pass of this kind at the station.
@@ -70,27 +124,74 @@ fn encoded(light: F64) -> F64 {
   255 * if light <= 0.0031308 { light * 12.92 } else { 1.055 * light.pow(1 / 2.4) - 0.055 }
 }
 
-// The header and the unrounded channels of a picture whose rows are one pixel high.
-pub fn picture_of(passes: [Pass], span: Int) -> (Text, List<F64>) {
-  sites = Site.all.filter(site => passes.any(pass => pass.site == site))
-  var channels = List<F64>()
-  for site in sites {
-    colors = day_of(passes, site)
-    for pixel in colors.chunks(span) {
+// The unrounded channels of each station's line of pixels.
+pub fn rows_of(passes: [Pass], span: Int) -> List<List<F64>> {
+  sites_of(passes).map(site => {
+    var channels = List<F64>()
+    for pixel in day_of(passes, site).chunks(span) {
       for channel in 0..3 {
         channels.push(encoded(pixel.sum(color => color[channel]) / F64(pixel.size)))
       }
     }
-  }
 
-  ("P6\n{channels.size / 3 / sites.size} {sites.size}\n255\n", channels)
+    channels
+  })
 }
 
-// The report's indented lines, without their clock times.
-pub fn unrequested_lines(passes: [Pass]) -> List<Text> {
-  var lines = List<Text>()
+pub fn ruler_of(span: Int) -> List<u8> {
+  sixth: [u8; 3] = [0x73, 0x7e, 0x90]
+  odd: [u8; 3] = [0x3d, 0x46, 0x56]
+  even: [u8; 3] = [0x26, 0x2e, 0x3b]
+  quarter = [sixth, odd, even, odd, even, odd]
+  var line = List<u8>()
+  for second in 0..86_400 by span { line.extend(quarter[second % 21_600 / 3600]) }
+  line
+}
+
+pub fn report_of(passes: [Pass]) -> Text {
+  totals(passes) + "\n" + unrequested(passes) + outside(passes)
+}
+
+fn site_name(passes: [Pass], site: Site) -> Text {
+  first = passes.first_where(pass => pass.site == site) else panic("the site has no pass")
+  first.spell(site.name)
+}
+
+fn craft_name(passes: [Pass], craft: Craft) -> Text {
+  first = passes.first_where(pass => pass.craft == craft) else panic("the craft has no pass")
+  first.spell(craft.name)
+}
+
+// No name or total here is wider than its heading.
+fn totals(passes: [Pass]) -> Text {
+  var text = "row  station  requested  granted  contested\n"
+  for at, site in sites_of(passes) {
+    asked = Craft.all.map(craft => marks(passes, site, craft, false))
+    given = Craft.all.map(craft => marks(passes, site, craft, true))
+    var requested = 0, granted = 0, contested = 0
+    for second in 0..86_400 {
+      var askers = 0, is_granted = false
+      for craft, marked in asked {
+        if marked[second] { askers += 1 }
+        if marked[second] and given[craft][second] { is_granted = true }
+      }
+
+      if askers >= 1 { requested += 1 }
+      if askers >= 2 { contested += 1 }
+      if is_granted { granted += 1 }
+    }
+
+    text.add("  {at + 1}  {site_name(passes, site).pad_end(7)}{"{requested} s".pad_start(11)}")
+    text.add("{"{granted} s".pad_start(9)}{"{contested} s".pad_start(11)}\n")
+  }
+
+  text
+}
+
+fn unrequested(passes: [Pass]) -> Text {
+  var text = ""
   for craft in Craft.all {
-    var total = 0, details = List<Text>()
+    var total = 0, details = ""
     for site in Site.all {
       asked = marks(passes, site, craft, false)
       given = marks(passes, site, craft, true)
@@ -100,13 +201,27 @@ pub fn unrequested_lines(passes: [Pass]) -> List<Text> {
           total += 1
           if start is none { start = second }
         } else if start.take() is some(first) {
-          details.push("    {site.name} [{first}, {second})")
+          details.add("    {site_name(passes, site)} [{first}, {second}), from {clock(first)}\n")
         }
       }
     }
 
-    if total > 0 { lines += ["  {craft.name}: {total} s"] + details }
+    if total > 0 {
+      text.add("  {craft_name(passes, craft)}: {total} s\n{details}")
+    }
   }
 
-  lines
+  if text.is_empty() { return "All of the day's granted time was requested.\n" }
+  "Granted without a request, and left out of the picture:\n{text}"
+}
+
+// Cuts the time of day out of std's 1970-01-01T12:34:56Z.
+fn clock(second: Int) -> Text { "{Moment.from_seconds(second)}"[11..19] }
+
+fn outside(passes: [Pass]) -> Text {
+  count =
+    passes.count(pass => pass.start() != pass.end() and (pass.end() <= 0 or pass.start() >= 86_400))
+  if count == 0 { return "" }
+  noun = if count == 1 { "pass" } else { "passes" }
+  "\nLeft out {count} {noun} wholly outside the day, which is [0, 86400).\n"
 }
