@@ -77,6 +77,11 @@ pub fn Columns.coverage(self, pass: Stretch) -> List<Coverage> {
 
   claim every i in 1..result.size { result[i].column == result[i - 1].column + 1 }
 
+  // No column that it touches is left out.
+  claim every column in 0..@count() {
+    (pass.overlap(@stretch(column)) > 0) == any part in result { part.column == column }
+  }
+
   // No second is lost or counted twice at the boundary between two columns.
   claim result.sum(part => part.seconds) == pass.end - pass.start
 

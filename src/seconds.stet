@@ -21,7 +21,44 @@ pub type Seconds { pub readonly stretches: List<Stretch> = [] }
 
 pub spec fn Seconds.has(self, second: Int) -> Bool { covers(@stretches, second) }
 
-pub fn Seconds.size(self) -> Int { @stretches.sum(stretch => Int(stretch.length())) }
+// How many seconds of the window are in the set, counted one by one.
+pub spec fn Seconds.count_in(self, window: Stretch) -> Int {
+  range_list(window.start, window.end).count(second => @has(second))
+}
+
+pub fn Seconds.size(self) -> Int {
+  claim result == range_list(0, 86_400).count(second => @has(second))
+
+  proof overlaps_add_up(self, Stretch { start: 0, end: day.length })
+  @stretches.sum(stretch => Int(stretch.length()))
+}
+
+// The stretches share no second, so adding up their overlaps with a window counts none twice.
+pub proof fn overlaps_add_up(set: Seconds, window: Stretch) {
+  claim set.stretches.sum(stretch => stretch.overlap(window)) == set.count_in(window)
+
+  depths_add_up(set.stretches, window)
+  prove every second: Int { depth(set.stretches, second) == Int(set.has(second)) }
+}
+
+proof fn depths_add_up(stretches: [Stretch], window: Stretch) {
+  claim stretches.sum(stretch => stretch.overlap(window))
+    == range_list(window.start, window.end).sum(second => depth(stretches, second))
+  decreases stretches.size
+
+  if stretches.last() is some(last) {
+    earlier = stretches[..stretches.size - 1]
+    depths_add_up(earlier, window)
+    prove window.overlap(last) == last.overlap(window)
+    prove every second: Int {
+      depth(stretches, second) == depth(earlier, second) + Int(last.has(second))
+    }
+
+    prove range_list(window.start, window.end).sum(second => depth(stretches, second))
+      == range_list(window.start, window.end).sum(second => depth(earlier, second))
+        + range_list(window.start, window.end).count(second => last.has(second))
+  }
+}
 
 // Returns the seconds that are in any of the stretches.
 pub fn Seconds.in_any(stretches: [Stretch]) -> Seconds {

@@ -1,6 +1,6 @@
 // Turns a station's timeline into one color for each column.
 import shading { Rgb, srgb }
-import ./day { Columns }
+import ./day { Columns, Stretch }
 import ./seconds { Seconds }
 import ./timeline { Timeline }
 
@@ -9,9 +9,9 @@ const requested = srgb(0x3f6fb5)
 const granted = srgb(0x9be8c8)
 const contested = srgb(0xff4a1c)
 
-// The seconds of one pixel that are shown in each color. An F32 holds every whole number up to
-// 2^24, so the sums are exact.
-data Tally { requested: F32 = 0, granted: F32 = 0, contested: F32 = 0 }
+// The seconds of one pixel that are shown in each color. They're F64s because the prover
+// knows that sums of whole numbers are exact in those, which it can't show of F32s.
+data Tally { requested: F64 = 0, granted: F64 = 0, contested: F64 = 0 }
 Tally is vector
 
 // A timeline with one color for each second: contested is shown over granted, and granted over
@@ -46,6 +46,14 @@ pub fn colors(timeline: Timeline, columns: Columns) -> List<Rgb> {
 }
 
 fn tally(layers: Layers, columns: Columns) -> List<Tally> {
+  claim result.size == columns.count()
+  claim every column, pixel in result {
+    window = columns.stretch(column)
+    pixel.requested == F64(layers.requested.count_in(window))
+      and pixel.granted == F64(layers.granted.count_in(window))
+      and pixel.contested == F64(layers.contested.count_in(window))
+  }
+
   var tallies = List.filled(columns.count(), Tally {})
   add_layer(edit tallies, columns, layers.requested, Tally { requested: 1 })
   add_layer(edit tallies, columns, layers.granted, Tally { granted: 1 })
@@ -53,20 +61,109 @@ fn tally(layers: Layers, columns: Columns) -> List<Tally> {
   tallies
 }
 
+// What adding `seconds` times `weight` does to one part of a tally. A layer's own part goes from 0
+// to just that many seconds, and its other parts stay as they were.
+spec fn part_gains(before: F64, after: F64, weight: F64, seconds: Int) -> Bool {
+  (if weight == 1 and before == 0 { 0 <= seconds <= day.length and after == F64(seconds) })
+    and (if weight == 0 and not before.is_nan() { after == before })
+}
+
+spec fn gains(before: Tally, after: Tally, each_second: Tally, seconds: Int) -> Bool {
+  opaque
+
+  part_gains(before.requested, after.requested, each_second.requested, seconds)
+    and part_gains(before.granted, after.granted, each_second.granted, seconds)
+    and part_gains(before.contested, after.contested, each_second.contested, seconds)
+}
+
+proof fn part_gains_more(before: F64, now: F64, weight: F64, seconds: Int, more: day.Second) {
+  require part_gains(before, now, weight, seconds), seconds + more <= day.length
+  claim part_gains(before, now + weight * F64(more), weight, seconds + more)
+
+  if weight == 1 and before == 0 {
+    prove F64(seconds) + F64(more) == F64(seconds + more)
+    prove weight * F64(more) == F64(more)
+    prove now + weight * F64(more) == F64(seconds) + F64(more)
+  }
+}
+
+proof fn gains_more(before: Tally, now: Tally, each_second: Tally, seconds: Int, more: day.Second) {
+  require gains(before, now, each_second, seconds), seconds + more <= day.length
+  claim gains(before, now + each_second * F64(more), each_second, seconds + more)
+
+  part_gains_more(before.requested, now.requested, each_second.requested, seconds, more)
+  part_gains_more(before.granted, now.granted, each_second.granted, seconds, more)
+  part_gains_more(before.contested, now.contested, each_second.contested, seconds, more)
+}
+
 fn add_layer(edit tallies: [Tally], columns: Columns, layer: Seconds, each_second: Tally) {
-  for stretch in layer.stretches {
-    for part in columns.coverage(stretch) {
-      tallies[part.column] += each_second * F32(part.seconds)
+  proved require tallies.size == columns.count()
+  claim every column, pixel in tallies {
+    gains((old tallies)[column], pixel, each_second, layer.count_in(columns.stretch(column)))
+  }
+
+  prove every column in 0..columns.count() {
+    window = columns.stretch(column)
+    layer.stretches.sum(each => each.overlap(window)) == layer.count_in(window)
+  } by {
+    seconds.overlaps_add_up(layer, columns.stretch(column))
+  }
+
+  for at, stretch in layer.stretches {
+    invariant every column, pixel in tallies {
+      added = layer.stretches[..at].sum(done => done.overlap(columns.stretch(column)))
+      gains((old tallies)[column], pixel, each_second, added)
     }
+
+    spec earlier = tallies
+    add_stretch(edit tallies, columns, stretch, each_second)
+    prove every column, pixel in tallies {
+      added = layer.stretches[..at + 1].sum(done => done.overlap(columns.stretch(column)))
+      gains((old tallies)[column], pixel, each_second, added)
+    } by {
+      window = columns.stretch(column)
+      added = layer.stretches[..at].sum(done => done.overlap(window))
+      prove added + stretch.overlap(window)
+        == layer.stretches[..at + 1].sum(done => done.overlap(window))
+      prove added + stretch.overlap(window) <= layer.count_in(window) <= day.length
+      gains_more(
+        (old tallies)[column],
+        earlier[column],
+        each_second,
+        added,
+        stretch.overlap(window),
+      )
+    }
+  }
+}
+
+fn add_stretch(edit tallies: [Tally], columns: Columns, stretch: Stretch, each_second: Tally) {
+  proved require tallies.size == columns.count()
+  claim every column, pixel in tallies {
+    shared = stretch.overlap(columns.stretch(column))
+    before = (old tallies)[column]
+    identical(pixel, if shared > 0 { before + each_second * F64(shared) } else { before })
+  }
+
+  parts = columns.coverage(stretch)
+  for at, part in parts {
+    invariant every column, pixel in tallies {
+      shared = stretch.overlap(columns.stretch(column))
+      before = (old tallies)[column]
+      is_done = any done in parts[..at] { done.column == column }
+      identical(pixel, if is_done { before + each_second * F64(shared) } else { before })
+    }
+
+    tallies[part.column] += each_second * F64(part.seconds)
   }
 }
 
 // Mixes in linear light, so that a sliver of contested time still shows against the dark.
 fn Tally.color(self, pixel_seconds: day.Second) -> Rgb {
-  share = self / F32(pixel_seconds)
-  idle_share = (F32(pixel_seconds) - @requested - @granted - @contested) / F32(pixel_seconds)
-  idle * idle_share
-    + requested * share.requested
-    + granted * share.granted
-    + contested * share.contested
+  share = self / F64(pixel_seconds)
+  idle_share = (F64(pixel_seconds) - @requested - @granted - @contested) / F64(pixel_seconds)
+  idle * F32(idle_share)
+    + requested * F32(share.requested)
+    + granted * F32(share.granted)
+    + contested * F32(share.contested)
 }

@@ -52,6 +52,6 @@ test "no channel leaves its range, so none is clamped or wraps" (
   span: day.Span,
 ) {
   [a, b, c] = cuts.map(cut => cut % (span + 1)).sorted() else panic("there are three")
-  color = Tally { requested: F32(a), granted: F32(b - a), contested: F32(c - b) }.color(span)
+  color = Tally { requested: F64(a), granted: F64(b - a), contested: F64(c - b) }.color(span)
   expect [color.r, color.g, color.b].all(channel => 0 <= channel <= 1)
 }
