@@ -1,6 +1,8 @@
 // Turns a station's timeline into one color for each column.
+part proofs/shade
+
 import shading { Rgb, srgb }
-import ./day { Columns, Stretch }
+import ./day { Columns, Second, Stretch }
 import ./seconds { Seconds }
 import ./timeline { Timeline }
 
@@ -27,6 +29,13 @@ fn Layers.of(timeline: Timeline) -> Layers {
 
   claim result.contested == timeline.contested
   claim every second: Int {
+    result.requested.has(second)
+      == (timeline.requested.has(second)
+        and not timeline.granted.has(second)
+        and not timeline.contested.has(second))
+  }
+
+  claim every second: Int {
     result.granted.has(second)
       == (timeline.granted.has(second) and not timeline.contested.has(second))
   }
@@ -38,10 +47,76 @@ fn Layers.of(timeline: Timeline) -> Layers {
   }
 }
 
+type Shade = idle | requested | granted | contested
+
+spec fn shade_at(timeline: Timeline, second: Int) -> Shade {
+  if timeline.contested.has(second) { return :contested }
+  if timeline.granted.has(second) { return :granted }
+  if timeline.requested.has(second) { :requested } else { :idle }
+}
+
+// How many of a pixel's seconds have each shade.
+spec data Census { idle: Second, requested: Second, granted: Second, contested: Second }
+
+// Looks at the window's seconds one by one.
+spec fn census(timeline: Timeline, window: Stretch) -> Census {
+  claim result.idle + result.requested + result.granted + result.contested == window.length()
+
+  all = range_list(window.start, window.end)
+  Census {
+    idle: all.count(second => shade_at(timeline, second) is :idle),
+    requested: all.count(second => shade_at(timeline, second) is :requested),
+    granted: all.count(second => shade_at(timeline, second) is :granted),
+    contested: all.count(second => shade_at(timeline, second) is :contested),
+  }
+}
+
+// One channel's mean level over the seconds.
+spec fn Census.mean(self, channel: fn(Rgb) -> F32) -> F64 {
+  light = F64(channel(idle)) * F64(@idle)
+    + F64(channel(requested)) * F64(@requested)
+    + F64(channel(granted)) * F64(@granted)
+    + F64(channel(contested)) * F64(@contested)
+  light / F64(@idle + @requested + @granted + @contested)
+}
+
+// A millionth leaves room for rounding, and is under a three-hundredth of a byte's smallest step.
+spec fn Census.blends_to(self, color: Rgb) -> Bool {
+  opaque
+
+  (F64(color.r) - @mean(each => each.r)).abs() <= 1e-6
+    and (F64(color.g) - @mean(each => each.g)).abs() <= 1e-6
+    and (F64(color.b) - @mean(each => each.b)).abs() <= 1e-6
+}
+
+// Contested time's red is at its full level, so the proof has to allow for rounding there.
+spec fn is_in_range(color: Rgb) -> Bool {
+  opaque
+
+  0 <= color.r <= 1.000001 and 0 <= color.g <= 1 and 0 <= color.b <= 1
+}
+
 pub fn colors(timeline: Timeline, columns: Columns) -> List<Rgb> {
   claim result.size == columns.count()
 
-  tallies = tally(Layers.of(timeline), columns)
+  // Each pixel is the mean of its own seconds' colors.
+  claim every column, color in result { census(timeline, columns.stretch(column)).blends_to(color) }
+
+  // No pixel is too bright or too dark to be shown.
+  claim every color in result { is_in_range(color) }
+
+  layers = Layers.of(timeline)
+  tallies = tally(layers, columns)
+  prove every column, pixel in tallies {
+    window = columns.stretch(column)
+    color = pixel.color(window.length())
+    census(timeline, window).blends_to(color) and is_in_range(color)
+  } by {
+    window = columns.stretch(column)
+    layers_match_census(timeline, window)
+    color_is_mean(pixel, census(timeline, window), window.length())
+  }
+
   List.filled_by(columns.count(), column => tallies[column].color(columns.stretch(column).length()))
 }
 
@@ -74,26 +149,6 @@ spec fn gains(before: Tally, after: Tally, each_second: Tally, seconds: Int) -> 
   part_gains(before.requested, after.requested, each_second.requested, seconds)
     and part_gains(before.granted, after.granted, each_second.granted, seconds)
     and part_gains(before.contested, after.contested, each_second.contested, seconds)
-}
-
-proof fn part_gains_more(before: F64, now: F64, weight: F64, seconds: Int, more: day.Second) {
-  require part_gains(before, now, weight, seconds), seconds + more <= day.length
-  claim part_gains(before, now + weight * F64(more), weight, seconds + more)
-
-  if weight == 1 and before == 0 {
-    prove F64(seconds) + F64(more) == F64(seconds + more)
-    prove weight * F64(more) == F64(more)
-    prove now + weight * F64(more) == F64(seconds) + F64(more)
-  }
-}
-
-proof fn gains_more(before: Tally, now: Tally, each_second: Tally, seconds: Int, more: day.Second) {
-  require gains(before, now, each_second, seconds), seconds + more <= day.length
-  claim gains(before, now + each_second * F64(more), each_second, seconds + more)
-
-  part_gains_more(before.requested, now.requested, each_second.requested, seconds, more)
-  part_gains_more(before.granted, now.granted, each_second.granted, seconds, more)
-  part_gains_more(before.contested, now.contested, each_second.contested, seconds, more)
 }
 
 fn add_layer(edit tallies: [Tally], columns: Columns, layer: Seconds, each_second: Tally) {
@@ -159,7 +214,7 @@ fn add_stretch(edit tallies: [Tally], columns: Columns, stretch: Stretch, each_s
 }
 
 // Mixes in linear light, so that a sliver of contested time still shows against the dark.
-fn Tally.color(self, pixel_seconds: day.Second) -> Rgb {
+fn Tally.color(self, pixel_seconds: Second) -> Rgb {
   share = self / F64(pixel_seconds)
   idle_share = (F64(pixel_seconds) - @requested - @granted - @contested) / F64(pixel_seconds)
   idle * F32(idle_share)
