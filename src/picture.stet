@@ -15,11 +15,25 @@ pub fn draw(timelines: [Timeline], columns: Columns, row_height: RowHeight) -> I
   claim result.width == columns.count()
   claim result.height == timelines.size * row_height
 
+  // Above its ruler, each row shows its own station's colors.
+  claim every row, timeline in timelines {
+    every y in row * row_height..(row + 1) * row_height - row_height / 10 {
+      ppm.shows(result.line(y), shade.colors(timeline, columns))
+    }
+  }
+
   // The ruler takes the foot of each row, and a row that's too low to spare a line has none.
   ruler_height = row_height / 10
   ruler = List.filled_by(columns.count(), column => ruler_color(columns.stretch(column)))
   var image = Image.new(columns.count())
-  for timeline in timelines {
+  for at, timeline in timelines {
+    invariant image.height == at * row_height
+    invariant every row, done in timelines[..at] {
+      every y in row * row_height..(row + 1) * row_height - ruler_height {
+        ppm.shows(image.line(y), shade.colors(done, columns))
+      }
+    }
+
     image.add_lines(shade.colors(timeline, columns), row_height - ruler_height)
     image.add_lines(ruler, ruler_height)
   }
