@@ -1,4 +1,6 @@
 // Reads a day's requests and grants from CSV, and groups them by station and mission.
+part proofs/schedule
+
 import csv
 import unicode
 import ./day { Interval }
@@ -8,29 +10,20 @@ pub data Station { name: Text, missions: List<Mission> }
 
 pub data Invalid { line: Int, message: Text }
 
-type Kind = request | grant
+pub type Kind = request | grant
 type Name = Text where not unicode.trim(it).is_empty(), "can't be blank"
 
 data Row { station: Name, mission: Name, kind: Text, start: Int, end: Int }
 Row is csv.Csv
 
-// A station while it's being read, with its missions under their names' keys.
-type Draft { name: Text, missions: Map<Text, Mission> = Map() }
+// A row that has been checked.
+pub data Pass { station: Text, mission: Text, kind: Kind, interval: Interval }
 
 // Returns the stations, and each one's missions, in order of name.
 pub fn read(text: Str) -> List<Station> {
-  var drafts = Map<Text, Draft>(), spellings = Map<Text, Text>()
-  for_each_row(text, (row, kind, interval) => {
-    // A mission is spelled the same way at every station.
-    key = unicode.name_key(row.mission)
-    name = spellings.get_or_insert(key, row.mission)
-    edit station = drafts.get_or_insert(unicode.name_key(row.station), Draft { name: row.station })
-    edit mission = station.missions.get_or_insert(key, Mission { name })
-    match kind {
-      :request => mission.requests.push(interval)
-      :grant => mission.grants.push(interval)
-    }
-  }) catch e {
+  claim if succeeds { groups(result, passes_read()) }
+
+  group_rows(text) catch e {
     match e {
       csv.ParseError(error) => fail Invalid { line: error.line, message: "{error.kind.message()}" }
       csv.RecordError(error) => fail Invalid {
@@ -40,23 +33,197 @@ pub fn read(text: Str) -> List<Station> {
       Invalid(error) => fail error
     }
   }
-
-  in_key_order(drafts)
-    .map(draft => Station { name: draft.name, missions: in_key_order(draft.missions) })
 }
 
-fn for_each_row(text: Str, handle: fn(Row, Kind, Interval)) {
-  var reader = csv.named_reader(text, ',')
-  while reader.next() {
-    row = reader.decode<Row>(csv.RecordOptions { trim_cells: true })
-    kind = Kind.from_name(row.kind)
-      else fail Invalid { line: reader.line, message: "kind: must be request or grant" }
-    if row.end < row.start {
-      fail Invalid { line: reader.line, message: "the end is before the start" }
-    }
+// The passes that the call has read so far, in order.
+pub spec fn passes_read() -> [Pass] { next_pass.calls.filter_map(call => call.result else none) }
 
-    handle(row, kind, Interval { start: row.start, end: row.end })
+// The stations hold just these passes, each under its own station, mission and kind.
+pub spec fn groups(stations: [Station], passes: [Pass]) -> Bool {
+  opaque
+
+  has_one_entry_each(stations)
+    and has_one_spelling_each(stations)
+    and (every pass in passes { has_entry_for(stations, pass) })
+    and every station in stations {
+      station.missions.size > 0 and every mission in station.missions {
+        has_its_passes(mission, key_of(station.name), passes)
+      }
+    }
+}
+
+// No station has two entries, and no mission has two at one station.
+spec fn has_one_entry_each(stations: [Station]) -> Bool {
+  (every j in 0..stations.size {
+    every i in 0..j { key_of(stations[i].name) != key_of(stations[j].name) }
+  }) and every station in stations { has_no_repeat(station.missions) }
+}
+
+spec fn has_no_repeat(missions: [Mission]) -> Bool {
+  every j in 0..missions.size {
+    every i in 0..j { key_of(missions[i].name) != key_of(missions[j].name) }
   }
 }
 
-fn in_key_order<T: Copy>(map: Map<Text, T>) -> List<T> { map.keys().sorted().map(key => map[key]) }
+// The report relies on this, since it gathers a mission's time from all stations by its name.
+spec fn has_one_spelling_each(stations: [Station]) -> Bool {
+  every one in stations {
+    every other in stations {
+      every a in one.missions {
+        every b in other.missions {
+          if key_of(a.name) == key_of(b.name) { a.name == b.name }
+        }
+      }
+    }
+  }
+}
+
+spec fn has_entry_for(stations: [Station], pass: Pass) -> Bool {
+  any station in stations {
+    key_of(station.name) == key_of(pass.station)
+      and any mission in station.missions { key_of(mission.name) == key_of(pass.mission) }
+  }
+}
+
+spec fn has_its_passes(mission: Mission, station: Text?, passes: [Pass]) -> Bool {
+  opaque
+
+  mission.requests == intervals_of(passes, station, key_of(mission.name), :request)
+    and mission.grants == intervals_of(passes, station, key_of(mission.name), :grant)
+    and mission.requests.size + mission.grants.size > 0
+}
+
+spec fn intervals_of(passes: [Pass], station: Text?, mission: Text?, kind: Kind) -> [Interval] {
+  opaque
+
+  passes.filter(pass => pass.is_of(station, mission, kind)).map(pass => pass.interval)
+}
+
+pub spec fn Pass.is_of(self, station: Text?, mission: Text?, kind: Kind) -> Bool {
+  key_of(@station) == station and key_of(@mission) == mission and @kind == kind
+}
+
+// Names with the same key are the same station or mission. Only claims use this. It's optional so
+// that they needn't show that `name_key` returns.
+pub fn key_of(name: Str) -> Text? { unicode.name_key(name) }
+
+fn group_rows(text: Str) -> List<Station> {
+  claim if succeeds { groups(result, passes_read()) }
+
+  // The text is read to its end.
+  claim if succeeds { last next_pass returned none }
+
+  var reader = csv.named_reader(text, ','), grouping = Grouping {}
+  while next_pass(edit reader) is some(pass) {
+    invariant grouping.passes == passes_read()
+
+    grouping.add(pass)
+  }
+
+  grouping.stations()
+}
+
+fn next_pass(edit reader: csv.Reader) -> Pass? {
+  // No row is skipped, and a pass has just what its row says.
+  claim csv.Reader.next.calls.size == 1
+  claim if succeeds and result is none { csv.Reader.next returned false }
+  claim if succeeds and result is some(pass) {
+    last csv.Reader.decode<Row> returned row and row.spells(pass)
+  }
+
+  if not reader.next() { return none }
+  row = reader.decode<Row>(csv.RecordOptions { trim_cells: true })
+  kind = Kind.from_name(row.kind)
+    else fail Invalid { line: reader.line, message: "kind: must be request or grant" }
+  if row.end < row.start {
+    fail Invalid { line: reader.line, message: "the end is before the start" }
+  }
+
+  interval = Interval { start: row.start, end: row.end }
+  Pass { station: row.station, mission: row.mission, kind, interval }
+}
+
+spec fn Row.spells(self, pass: Pass) -> Bool {
+  @station == pass.station
+    and @mission == pass.mission
+    and @kind == pass.kind.name
+    and @start == pass.interval.start
+    and @end == pass.interval.end
+}
+
+// A station while it's being read, with its missions under their names' keys.
+type Draft { name: Text, missions: Map<Text, Mission> = Map() }
+  claim every key, mission in @missions { key_of(mission.name) == key }
+
+// The stations so far, and each mission's first spelling, under their names' keys.
+type Grouping {
+  drafts: Map<Text, Draft> = Map(),
+  spellings: Map<Text, Text> = Map(),
+  passes: ProofOnly<List<Pass>> = proof_only([]),
+}
+  claim every key, name in @spellings { key_of(name) == key }
+  claim every key, draft in @drafts { key_of(draft.name) == key and draft.missions.size > 0 }
+  claim every _, draft in @drafts {
+    every key, mission in draft.missions { @spellings.get(key) == mission.name }
+  }
+  claim every _, draft in @drafts {
+    every _, mission in draft.missions { has_its_passes(mission, key_of(draft.name), @passes) }
+  }
+  claim every pass in @passes {
+    key_of(pass.station) is some(station)
+      and key_of(pass.mission) is some(mission)
+      and @drafts.get(station) is some(draft)
+      and draft.missions.has(mission)
+  }
+
+fn Grouping.add(edit self, pass: Pass) {
+  claim @passes == old @passes + [pass]
+
+  // A mission is spelled the same way at every station.
+  key = unicode.name_key(pass.mission)
+  name = @spellings.get_or_insert(key, pass.mission)
+  edit station = @drafts.get_or_insert(unicode.name_key(pass.station), Draft { name: pass.station })
+  edit mission = station.missions.get_or_insert(key, Mission { name })
+  match pass.kind {
+    :request => mission.requests.push(pass.interval)
+    :grant => mission.grants.push(pass.interval)
+  }
+
+  @passes = proof_only(@passes + [pass])
+  prove every station_key, draft in @drafts {
+    every mission_key, filed in draft.missions {
+      has_its_passes(filed, key_of(draft.name), @passes)
+    }
+  } by {
+    prove key_of(filed.name) == mission_key
+    one_more_pass(old @passes, pass, station_key, mission_key)
+    if (old @drafts).get(station_key) is some(earlier)
+        and earlier.missions.get(mission_key) is some(was) {
+      prove has_its_passes(was, station_key, old @passes)
+      prove was.name == filed.name
+    } else {
+      no_pass_yet(old @passes, station_key, mission_key)
+    }
+  }
+}
+
+fn Grouping.stations(self) -> List<Station> {
+  claim groups(result, @passes)
+
+  keys = sorted_keys(@drafts)
+  stations = keys.map(key => @drafts[key].station())
+  proof listing_groups(self, keys, stations)
+  stations
+}
+
+fn Draft.station(self) -> Station {
+  claim @is_listed_as(result)
+
+  Station { name: @name, missions: sorted_keys(@missions).map(key => @missions[key]) }
+}
+
+fn sorted_keys<T>(map: Map<Text, T>) -> List<Text> {
+  claim lists_keys(result, map)
+
+  map.keys().sorted()
+}

@@ -55,3 +55,11 @@ test "a mistake is refused with its line" {
   expect refusal("station,kind,start,end\na,grant,0,1\n")
     == "line 2: mission: there's no column with this name"
 }
+
+// The proofs take name_key's word for which names are the same.
+test "an accent counts, but not how it's encoded" {
+  rows = "Malargüe,Pléiades,request,0,1\nMalargu\u{308}e,Ple\u{301}iades,request,0,1\nMalargüe,Pleiades,request,0,1\n"
+  stations = read(header + rows)
+  expect stations.size == 1
+  expect stations[0].missions.map(mission => mission.requests.size) == [1, 2]
+}
