@@ -103,9 +103,15 @@ pub spec fn Pass.is_of(self, station: Text?, mission: Text?, kind: Kind) -> Bool
   key_of(@station) == station and key_of(@mission) == mission and @kind == kind
 }
 
-// Names with the same key are the same station or mission. Only claims use this. It's optional so
-// that they needn't show that `name_key` returns.
-pub fn key_of(name: Str) -> Text? { unicode.name_key(name) }
+// Names with the same key are the same station or mission.
+pub spec fn key_of(name: Str) -> Text? {
+  opaque
+
+  known_key(name)
+}
+
+// This is optional so that claims needn't show that `name_key` returns.
+fn known_key(name: Str) -> Text? { unicode.name_key(name) }
 
 fn group_rows(text: Str) -> List<Station> {
   claim if succeeds { groups(result, passes_read()) }
@@ -154,6 +160,40 @@ spec fn Row.spells(self, pass: Pass) -> Bool {
 // A station while it's being read, with its missions under their names' keys.
 type Draft { name: Text, missions: Map<Text, Mission> = Map() }
   claim every key, mission in @missions { key_of(mission.name) == key }
+  claim every _, mission in @missions { mission.requests.size + mission.grants.size > 0 }
+
+spec fn Draft.filed(self, key: Text, kind: Kind) -> [Interval] {
+  opaque
+
+  mission = @missions.get(key) else return []
+  if kind is :request { mission.requests } else { mission.grants }
+}
+
+// Adds a pass to the mission that has this key and name.
+fn Draft.add(edit self, key: Str, name: Str, pass: Pass) {
+  proved require key_of(name) == key
+  claim @name == old @name
+  claim every other: Text {
+    @missions.has(other) == (other == key or (old @missions).has(other))
+  }
+
+  claim every other, mission in @missions {
+    mission.name == if (old @missions).get(other) is some(was) { was.name } else { name }
+  }
+
+  claim every other: Text {
+    every kind: Kind {
+      added = if other == key and kind == pass.kind { [pass.interval] } else { [] }
+      @filed(other, kind) == (old self).filed(other, kind) + added
+    }
+  }
+
+  edit mission = @missions.get_or_insert(key, Mission { name })
+  match pass.kind {
+    :request => mission.requests.push(pass.interval)
+    :grant => mission.grants.push(pass.interval)
+  }
+}
 
 // The stations so far, and each mission's first spelling, under their names' keys.
 type Grouping {
@@ -166,8 +206,12 @@ type Grouping {
   claim every _, draft in @drafts {
     every key, mission in draft.missions { @spellings.get(key) == mission.name }
   }
-  claim every _, draft in @drafts {
-    every _, mission in draft.missions { has_its_passes(mission, key_of(draft.name), @passes) }
+  claim every station: Text {
+    every mission: Text {
+      every kind: Kind {
+        filed(@drafts, station, mission, kind) == intervals_of(@passes, station, mission, kind)
+      }
+    }
   }
   claim every pass in @passes {
     key_of(pass.station) is some(station)
@@ -176,6 +220,10 @@ type Grouping {
       and draft.missions.has(mission)
   }
 
+spec fn filed(drafts: Map<Text, Draft>, station: Text, mission: Text, kind: Kind) -> [Interval] {
+  if drafts.get(station) is some(draft) { draft.filed(mission, kind) } else { [] }
+}
+
 fn Grouping.add(edit self, pass: Pass) {
   claim @passes == old @passes + [pass]
 
@@ -183,27 +231,21 @@ fn Grouping.add(edit self, pass: Pass) {
   key = unicode.name_key(pass.mission)
   name = @spellings.get_or_insert(key, pass.mission)
   edit station = @drafts.get_or_insert(unicode.name_key(pass.station), Draft { name: pass.station })
-  edit mission = station.missions.get_or_insert(key, Mission { name })
-  match pass.kind {
-    :request => mission.requests.push(pass.interval)
-    :grant => mission.grants.push(pass.interval)
-  }
+  station.add(key, name, pass)
 
   @passes = proof_only(@passes + [pass])
-  prove every station_key, draft in @drafts {
-    every mission_key, filed in draft.missions {
-      has_its_passes(filed, key_of(draft.name), @passes)
+  prove every station_key: Text {
+    every mission_key: Text {
+      every kind: Kind {
+        filed(@drafts, station_key, mission_key, kind)
+          == intervals_of(@passes, station_key, mission_key, kind)
+      }
     }
   } by {
-    prove key_of(filed.name) == mission_key
-    one_more_pass(old @passes, pass, station_key, mission_key)
-    if (old @drafts).get(station_key) is some(earlier)
-        and earlier.missions.get(mission_key) is some(was) {
-      prove has_its_passes(was, station_key, old @passes)
-      prove was.name == filed.name
-    } else {
-      no_pass_yet(old @passes, station_key, mission_key)
-    }
+    one_more_pass(old @passes, pass, station_key, mission_key, kind)
+    added = if pass.is_of(station_key, mission_key, kind) { [pass.interval] } else { [] }
+    prove filed(@drafts, station_key, mission_key, kind)
+      == filed(old @drafts, station_key, mission_key, kind) + added
   }
 }
 

@@ -1,6 +1,8 @@
 // Decides which of a station's seconds are requested, granted and contested.
+part proofs/timeline
+
 import ./day { Interval, Stretch }
-import ./schedule { Mission }
+import ./schedule { Kind, Mission, Pass, Station, groups, key_of }
 import ./seconds { Seconds, covers, depth }
 
 spec fn is_during(passes: [Interval], second: Int) -> Bool {
@@ -76,4 +78,65 @@ pub proof fn taking_turns_is_no_contest(missions: [Mission], second: Int) {
   }
 
   claim not Timeline.of(missions).contested.has(second)
+}
+
+spec fn is_pass_at(pass: Pass, station: Station, kind: Kind, second: Int) -> Bool {
+  key_of(pass.station) == key_of(station.name)
+    and pass.kind == kind
+    and pass.interval.start <= second < pass.interval.end
+}
+
+// Whether the input has a pass of this kind, for this mission, that covers the second.
+spec fn has_pass(passes: [Pass], station: Station, mission: Str, kind: Kind, second: Int) -> Bool {
+  any pass in passes {
+    is_pass_at(pass, station, kind, second) and key_of(pass.mission) == key_of(mission)
+  }
+}
+
+// The rules again, of the passes that were read, so that how they were grouped plays no part.
+pub proof fn timeline_follows_the_passes(
+  passes: [Pass],
+  stations: [Station],
+  station: Station,
+  second: Int,
+) {
+  require groups(stations, passes), stations.has(station), 0 <= second < 86_400
+
+  spec found = Timeline.of(station.missions)
+  claim found.requested.has(second)
+    == any pass in passes { is_pass_at(pass, station, :request, second) }
+  claim found.granted.has(second) == any pass in passes {
+    is_pass_at(pass, station, :grant, second)
+      and has_pass(passes, station, pass.mission, :request, second)
+  }
+
+  // A mission can't contest itself, or one that's at another station.
+  claim found.contested.has(second) == any one in passes {
+    any other in passes {
+      is_pass_at(one, station, :request, second)
+        and is_pass_at(other, station, :request, second)
+        and key_of(one.mission) != key_of(other.mission)
+    }
+  }
+
+  missions_follow_the_passes(passes, stations, station, second)
+  two_want(station.missions, second)
+}
+
+pub proof fn unrequested_follows_the_passes(
+  passes: [Pass],
+  stations: [Station],
+  station: Station,
+  mission: Mission,
+  second: Int,
+) {
+  require groups(stations, passes),
+    stations.has(station),
+    station.missions.has(mission),
+    0 <= second < 86_400
+  claim unrequested(mission).has(second)
+    == (has_pass(passes, station, mission.name, :grant, second)
+      and not has_pass(passes, station, mission.name, :request, second))
+
+  missions_follow_the_passes(passes, stations, station, second)
 }

@@ -1,20 +1,10 @@
 // The lemmas behind schedule's claims.
 part of schedule
 
-proof fn one_more_pass(passes: [Pass], pass: Pass, station: Text, mission: Text) {
-  claim every kind: Kind {
-    added = if pass.is_of(station, mission, kind) { [pass.interval] } else { [] }
-    intervals_of(passes + [pass], station, mission, kind)
-      == intervals_of(passes, station, mission, kind) + added
-  }
-}
-
-proof fn no_pass_yet(passes: [Pass], station: Text, mission: Text) {
-  require every pass in passes {
-    key_of(pass.station) != station or key_of(pass.mission) != mission
-  }
-
-  claim every kind: Kind { intervals_of(passes, station, mission, kind).size == 0 }
+proof fn one_more_pass(passes: [Pass], pass: Pass, station: Text, mission: Text, kind: Kind) {
+  claim intervals_of(passes + [pass], station, mission, kind)
+    == intervals_of(passes, station, mission, kind)
+      + if pass.is_of(station, mission, kind) { [pass.interval] } else { [] }
 }
 
 spec fn lists_keys<T: Any>(keys: [Text], map: Map<Text, T>) -> Bool {
@@ -56,6 +46,13 @@ proof fn listing_groups(grouping: Grouping, keys: [Text], stations: [Station]) {
         and grouping.spellings.get(key) == mission.name
         and has_its_passes(mission, key_of(station.name), grouping.passes)
     }
+  } by {
+    if key_of(station.name) is some(station_key) and key_of(mission.name) is some(mission_key) {
+      prove grouping.drafts.get(station_key) is some(draft)
+        and draft.missions.get(mission_key) == mission
+      prove filed(grouping.drafts, station_key, mission_key, :request) == mission.requests
+      prove filed(grouping.drafts, station_key, mission_key, :grant) == mission.grants
+    }
   }
 
   prove has_one_spelling_each(stations)
@@ -68,4 +65,44 @@ proof fn listing_groups(grouping: Grouping, keys: [Text], stations: [Station]) {
       }
     }
   }
+}
+
+pub proof fn station_has_its_passes(
+  passes: [Pass],
+  stations: [Station],
+  station: Station,
+  second: Int,
+) {
+  require groups(stations, passes), stations.has(station)
+  claim has_no_repeat(station.missions)
+  claim every pass in passes {
+    if key_of(pass.station) == key_of(station.name) {
+      any mission in station.missions { key_of(mission.name) == key_of(pass.mission) }
+    }
+  }
+
+  claim every mission in station.missions {
+    (any request in mission.requests { request.has(second) }) == any pass in passes {
+      pass.is_of(key_of(station.name), key_of(mission.name), :request) and pass.interval.has(second)
+    }
+  } by {
+    prove has_its_passes(mission, key_of(station.name), passes)
+    intervals_cover(passes, key_of(station.name), key_of(mission.name), :request, second)
+  }
+
+  claim every mission in station.missions {
+    (any grant in mission.grants { grant.has(second) }) == any pass in passes {
+      pass.is_of(key_of(station.name), key_of(mission.name), :grant) and pass.interval.has(second)
+    }
+  } by {
+    prove has_its_passes(mission, key_of(station.name), passes)
+    intervals_cover(passes, key_of(station.name), key_of(mission.name), :grant, second)
+  }
+}
+
+proof fn intervals_cover(passes: [Pass], station: Text?, mission: Text?, kind: Kind, second: Int) {
+  claim (any interval in intervals_of(passes, station, mission, kind) { interval.has(second) })
+    == any pass in passes {
+      pass.is_of(station, mission, kind) and pass.interval.has(second)
+    }
 }
