@@ -4,6 +4,7 @@ import io
 import system
 import ./day { Columns }
 import ./picture
+import ./ppm
 import ./report
 import ./schedule { Station }
 import ./timeline { Timeline }
@@ -58,9 +59,32 @@ fn parse(input: [u8]) -> List<Station> {
   stations
 }
 
+fn timelines_of(stations: [Station]) -> List<Timeline> {
+  claim result.size == stations.size
+  claim every at, station in stations { result[at] == Timeline.of(station.missions) }
+
+  stations.map(station => Timeline.of(station.missions))
+}
+
 fn run(options: Options) {
   // No picture goes out unless the report has.
   claim before io.save_or_print(_, _) { Stderr.write returned :done }
+
+  // What goes to standard error is the report on the stations that were read.
+  claim before Stderr.write(written) {
+    last schedule.read returned stations
+      and written == report.text(stations, timelines_of(stations))
+  }
+
+  // The picture is of those same stations, in the same order, at the size that was asked for.
+  claim before ppm.Image.write(image, _) {
+    last schedule.read returned stations
+      and image
+        == picture.draw(timelines_of(stations), Columns { span: options.span }, options.row_height)
+  }
+
+  claim before schedule.read(text) { last read_input returned input and text.bytes == input }
+  claim if succeeds { ppm.Image.write returned _ }
 
   if options.out is none and Terminal.is_terminal(:output) {
     fail Failure.cannot_start("a picture can't be printed on a terminal, so use -o PICTURE")
@@ -68,7 +92,7 @@ fn run(options: Options) {
 
   input = read_input(options) catch io.Error(e) { fail Failure.cannot_start("{e}") }
   stations = parse(input)
-  timelines = stations.map(station => Timeline.of(station.missions))
+  timelines = timelines_of(stations)
   if Stderr.write(report.text(stations, timelines)) is not :done {
     fail Failure.write_failed("can't write the report")
   }
