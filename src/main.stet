@@ -27,6 +27,11 @@ Options is cli.Cli {
   row_height as "--row-height PIXELS"
 }
 
+// The picture has one way out, which is the call that `run` makes after the report.
+claim never uses files except [files.read, io.save_or_print]
+claim never uses Stdout except [io.save_or_print, cli.read, cli.report]
+claim before io.save_or_print(_, _) { Stderr.write returned :done }
+
 type Failure = invalid(Text) | cannot_start(Text) | write_failed(Text)
 
 fn read_input(options: Options) -> List<u8> {
