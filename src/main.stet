@@ -55,6 +55,19 @@ fn protect_input(input: io.Stat?, out: Path?) {
   }
 }
 
+// Only a standard stream can be asked whether it's a terminal, so a path to any other character
+// device counts as one, apart from /dev/null.
+fn leads_to_terminal(out: Path?) -> Bool {
+  path = out else return Terminal.is_terminal(:output)
+  name = path.display()
+  if name == "/dev/stdout" or name == "/dev/fd/1" { return Terminal.is_terminal(:output) }
+  if name == "/dev/null" { return false }
+
+  // If the path can't be looked at, saving to it fails and says why.
+  target = io.stat(path) catch _ { return false }
+  target is some(stat) and stat.kind is :char_device
+}
+
 fn parse(input: [u8]) -> List<Station> {
   text = input.utf8() else fail Failure.invalid("the input isn't UTF-8")
   stations = schedule.read(text) catch e { fail Failure.invalid("line {e.line}: {e.message}") }
@@ -91,7 +104,7 @@ fn run(options: Options) {
   claim before schedule.read(text) { last read_input returned input and text.bytes == input }
   claim if succeeds { ppm.Image.write returned _ }
 
-  if options.out is none and Terminal.is_terminal(:output) {
+  if leads_to_terminal(options.out?.path()) {
     fail Failure.cannot_start("a picture can't be printed on a terminal, so use -o PICTURE")
   }
 

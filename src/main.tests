@@ -160,7 +160,7 @@ test "the picture can't overwrite the input" with scenarios {
 test "the picture isn't printed on a terminal" with scenarios {
   with_tool(() => {
     Terminal.is_terminal.answer_next(true)
-    expect run_command("day.csv")
+    expect run_command(each("day.csv", "day.csv -o /dev/stdout", "day.csv -o /dev/fd/1"))
       == refusal(2, "a picture can't be printed on a terminal, so use -o PICTURE")
   })
 }

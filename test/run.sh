@@ -22,6 +22,28 @@ code=0
 test "$code" = 2
 cat day.csv | "$PROGRAM" 2> report | cmp - default.ppm
 
+# It's safe under another name too.
+ln day.csv hard.csv
+ln -s day.csv soft.csv
+for name in hard.csv soft.csv; do
+  code=0
+  "$PROGRAM" day.csv -o "$name" 2> report || code=$?
+  test "$code" = 2
+done
+
+"$PROGRAM" day.csv -o /dev/null 2> report
+"$PROGRAM" day.csv -o /dev/stdout 2> report | cmp - default.ppm
+
+# On a real terminal, which util-linux's script provides, no name for it gets the picture.
+if script -qec true /dev/null < /dev/null > /dev/null 2>&1; then
+  for name in /dev/stdout /dev/stderr /dev/tty; do
+    code=0
+    script -qec "'$PROGRAM' day.csv -o $name" /dev/null < /dev/null > screen || code=$?
+    test "$code" = 2
+    grep -q "can't be printed on a terminal" screen
+  done
+fi
+
 if [ -e /dev/full ]; then
   code=0
   "$PROGRAM" day.csv -o unreported.ppm 2> /dev/full || code=$?
