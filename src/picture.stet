@@ -28,6 +28,8 @@ pub fn draw(timelines: [Timeline], columns: Columns, row_height: RowHeight) -> I
   var image = Image.new(columns.count())
   for at, timeline in timelines {
     invariant image.height == at * row_height
+
+    // Adding lines at the bottom leaves the rows above as they were.
     invariant every row, done in timelines[..at] {
       every y in row * row_height..(row + 1) * row_height - ruler_height {
         ppm.shows(image.line(y), shade.colors(done, columns))

@@ -138,7 +138,6 @@ fn section(mission: Str, findings: [Finding]) -> Text {
   total = findings.sum(finding => Int(finding.stretch.length()))
   var out = "  {replace_control_chars(mission)}: {total} s\n"
   for at, finding in findings {
-    invariant out.starts_with("  {replace_control_chars(mission)}: ")
     invariant every done in findings[..at] { out.contains(done.line()) }
 
     out.add(finding.line())

@@ -50,13 +50,6 @@ proof fn depths_add_up(stretches: [Stretch], window: Stretch) {
     earlier = stretches[..stretches.size - 1]
     depths_add_up(earlier, window)
     prove window.overlap(last) == last.overlap(window)
-    prove every second: Int {
-      depth(stretches, second) == depth(earlier, second) + Int(last.has(second))
-    }
-
-    prove range_list(window.start, window.end).sum(second => depth(stretches, second))
-      == range_list(window.start, window.end).sum(second => depth(earlier, second))
-        + range_list(window.start, window.end).count(second => last.has(second))
   }
 }
 

@@ -39,7 +39,6 @@ proof fn listing_groups(grouping: Grouping, keys: [Text], stations: [Station]) {
     key_of(station.name) == keys[at] and station.missions.size > 0
   }
 
-  prove has_one_entry_each(stations)
   prove every station in stations {
     every mission in station.missions {
       key_of(mission.name) is some(key)
@@ -48,21 +47,8 @@ proof fn listing_groups(grouping: Grouping, keys: [Text], stations: [Station]) {
     }
   } by {
     if key_of(station.name) is some(station_key) and key_of(mission.name) is some(mission_key) {
-      prove grouping.drafts.get(station_key) is some(draft)
-        and draft.missions.get(mission_key) == mission
       prove filed(grouping.drafts, station_key, mission_key, :request) == mission.requests
       prove filed(grouping.drafts, station_key, mission_key, :grant) == mission.grants
-    }
-  }
-
-  prove has_one_spelling_each(stations)
-  prove every pass in grouping.passes { has_entry_for(stations, pass) } by {
-    if key_of(pass.station) is some(key) {
-      prove keys.has(key)
-      if keys.find(key) is some(at) {
-        prove key_of(stations[at].name) == key
-        prove any mission in stations[at].missions { key_of(mission.name) == key_of(pass.mission) }
-      }
     }
   }
 }
@@ -86,7 +72,6 @@ pub proof fn station_has_its_passes(
       pass.is_of(key_of(station.name), key_of(mission.name), :request) and pass.interval.has(second)
     }
   } by {
-    prove has_its_passes(mission, key_of(station.name), passes)
     intervals_cover(passes, key_of(station.name), key_of(mission.name), :request, second)
   }
 
@@ -95,7 +80,6 @@ pub proof fn station_has_its_passes(
       pass.is_of(key_of(station.name), key_of(mission.name), :grant) and pass.interval.has(second)
     }
   } by {
-    prove has_its_passes(mission, key_of(station.name), passes)
     intervals_cover(passes, key_of(station.name), key_of(mission.name), :grant, second)
   }
 }

@@ -8,7 +8,6 @@ proof fn part_gains_more(before: F64, now: F64, weight: F64, seconds: Int, more:
   if weight == 1 and before == 0 {
     prove F64(seconds) + F64(more) == F64(seconds + more)
     prove weight * F64(more) == F64(more)
-    prove now + weight * F64(more) == F64(seconds) + F64(more)
   }
 }
 
@@ -16,6 +15,7 @@ proof fn gains_more(before: Tally, now: Tally, each_second: Tally, seconds: Int,
   require gains(before, now, each_second, seconds), seconds + more <= day.length
   claim gains(before, now + each_second * F64(more), each_second, seconds + more)
 
+  // A vector's operators work part by part, so the same argument serves for each.
   part_gains_more(before.requested, now.requested, each_second.requested, seconds, more)
   part_gains_more(before.granted, now.granted, each_second.granted, seconds, more)
   part_gains_more(before.contested, now.contested, each_second.contested, seconds, more)
@@ -54,6 +54,5 @@ proof fn subtracts_exactly(x: F64, y: F64, a: Second, b: Second) {
   require x == F64(a), y == F64(b)
   claim x - y == F64(a - b)
 
-  prove F64(a) - F64(b) == F64(a - b)
   prove x - y == F64(a) - F64(b)
 }
