@@ -56,24 +56,43 @@ The bottom tenth of each row is a gray ruler of hours, on which those that start
 
 ## What's proved, and what's tested
 
-Proved, for every input:
-- Each second of the day is in exactly one column. A pass's coverage of a column is the number of
-  seconds that they share, and across a row that adds up to its length clipped to the day.
-- A second is found to be contested just when two of the station's missions requested it, so passes
-  that only share an endpoint never are.
-- A second is found to be granted just when some mission both requested it and was granted it. A
-  mission's unrequested time is exactly the rest of its grants within the day.
-- No second is given two colors, and each requested second is given one.
-- The picture has a column for each span and a row for each station. A PPM that's written to the end
-  has just as many lines as its header says, each as wide as it says.
-- The picture isn't written until the report has been.
+Proved, for every input, of the calls that return. That the program doesn't panic or run out of
+memory isn't proved.
+- **Reading.** Every row that the CSV library hands over is filed under its own station, mission
+  and kind, or else the input is refused, and nothing else is filed. No station has two entries, no
+  mission has two at one station, and a mission has one spelling at all stations.
+- **Contests.** A second of the day is contested just when two of those rows request it at that
+  station for different missions, so passes that only share an endpoint never are.
+- **Grants.** A second is granted just when some mission both requested it and was granted it there.
+  A mission's unrequested time is exactly the rest of its grants within the day.
+- **Coverage.** Each second of the day is in exactly one column. A pass's coverage of a column is the
+  number of seconds that they share, and across a row that adds up to its length clipped to the day.
+- **Pixels.** A pixel's tally holds exactly its requested, granted and contested seconds, each
+  counted in one color. In linear light, each of its channels is within a millionth of the mean of
+  its seconds' colors, and lies between black and a millionth over full brightness.
+- **The picture.** It's drawn from the stations that were read, at the size that was asked for, with
+  a column for each span. Above its ruler, each row has its own station's pixels. A PPM that's
+  written to the end is its header and then those lines in order, as many and as wide as it says.
+- **The report.** Every stretch of unrequested time is in the text that goes to standard error, with
+  its station, start and end, in its mission's section. Each stretch that's gathered for a mission
+  really is that mission's unrequested time. No picture is saved or printed until the report has
+  been written.
 
-Only tested, mostly against a slow model that looks at every second:
-- Reading the CSV, and grouping its passes by station and mission.
-- Adding up a pixel's seconds and mixing its color. Channels are written as bytes, so they can't
-  leave 0 to 255, but that the mix never needs clamping to fit is only tested.
-- That the report lists all the unrequested time that was found, under the right mission, and that
-  its totals are right.
-- The ruler, and that a saved picture is whole or left as it was.
+The proofs stop at the following, which are only tested. A slow model that looks at every second
+checks the whole report and every line of the picture, on passes at round times and on busy days of
+ordinary ones, at spans from a second to a day and in rows of many heights.
+- Splitting the CSV into rows and cells, which names count as the same, and that good input is
+  accepted.
+- The order of the stations and missions, and which spelling is shown.
+- The four colors themselves, rounding a channel to an sRGB byte, and the ruler. A byte can't leave
+  0 to 255.
+- The rest of the report's text: the table of rows, each mission's total, the clock times, the count
+  of passes outside the day, and that it lists nothing twice and nothing more. The function that
+  counts a row's seconds is proved, but not where its answers go in the table.
+- That the PPM's bytes reach the file or standard output, that a saved picture is whole or left as
+  it was, and the exit codes.
+
+Checked on every run, and tested: the options' ranges, that `-o` isn't the input, and that the
+picture isn't going to a terminal.
 
 A million passes at 200 stations take about a second.
