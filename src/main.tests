@@ -1,6 +1,7 @@
 // These tests run the real main on a simulated machine.
 import server/scenarios {
-  CommandResult, check_all_or_nothing, check_concurrent, read_file, read_file_bytes, run_command,
+  CommandResult, check_all_or_nothing, check_concurrent, main_host, read_file, read_file_bytes,
+  run_command,
 }
 import ./model
 
@@ -168,6 +169,18 @@ test "the picture isn't printed on a terminal" with scenarios {
 test "a picture that can't be saved is an error" with scenarios {
   with_tool(() => {
     expect run_command("day.csv -o nowhere/day.ppm").exit_code == 3
+  })
+}
+
+test "an output that can't be looked at isn't taken for an input that can't be read"
+    with scenarios {
+  with_tool(() => {
+    main_host().edit_disk(disk => {
+      disk.files["private/day.ppm"] = []
+      disk.denied = ["private"]
+    })
+
+    expect run_command("day.csv -o private/day.ppm").exit_code == 3
   })
 }
 
