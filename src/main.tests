@@ -168,7 +168,16 @@ test "the picture isn't printed on a terminal" with scenarios {
 
 test "a picture that can't be saved is an error" with scenarios {
   with_tool(() => {
-    expect run_command("day.csv -o nowhere/day.ppm").exit_code == 3
+    main_host().edit_disk(disk => {
+      disk.files["private/day.ppm"] = []
+      disk.denied = ["private"]
+    })
+
+    // The code is the same whatever is in the way, and wherever the passes come from.
+    out = each("nowhere/day.ppm", "private/day.ppm", "day.csv/day.ppm", ".", "x".repeat(300))
+    result = run_command("{each("day.csv", "")} -o {out}", input: passes)
+    expect result.exit_code == 3
+    expect result.stderr.contains("contention: can't write the picture: ")
   })
 }
 
