@@ -48,10 +48,10 @@ fn read_input(options: Options) -> List<u8> {
 }
 
 fn protect_input(input: io.Stat?, out: Path?) {
-  if input is some(source) and out is some(path) and io.stat(path) is some(target) {
-    if source.is_same_file(target) {
-      fail Failure.cannot_start("the picture would overwrite the input")
-    }
+  path = out else return
+  output = io.stat(path) catch e { fail Failure.write_failed("can't write the picture: {e}") }
+  if input is some(source) and output is some(target) and source.is_same_file(target) {
+    fail Failure.cannot_start("the picture would overwrite the input")
   }
 }
 

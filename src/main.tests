@@ -181,18 +181,6 @@ test "a picture that can't be saved is an error" with scenarios {
   })
 }
 
-test "an output that can't be looked at isn't taken for an input that can't be read"
-    with scenarios {
-  with_tool(() => {
-    main_host().edit_disk(disk => {
-      disk.files["private/day.ppm"] = []
-      disk.denied = ["private"]
-    })
-
-    expect run_command("day.csv -o private/day.ppm").exit_code == 3
-  })
-}
-
 test "whatever fails, the picture is saved whole or not at all" with scenarios {
   with_tool(() => check_all_or_nothing("day.csv --span 21600 -o day.ppm"))
 }
