@@ -22,6 +22,12 @@ code=0
 test "$code" = 2
 cat day.csv | "$PROGRAM" 2> report | cmp - default.ppm
 
+# It's safe when a script has already read a title line from it.
+{ echo "Tuesday's passes"; cat day.csv; } > titled.csv
+code=0
+{ read -r title; "$PROGRAM" -o titled.csv 2> report; } < titled.csv || code=$?
+test "$code" = 2
+
 # It's safe under another name too.
 ln day.csv hard.csv
 ln -s day.csv soft.csv
