@@ -88,6 +88,9 @@ fn run(options: Options) {
   // No picture goes out unless the report has.
   claim before io.save_or_print(_, _) { Stderr.write returned :done }
 
+  // However the passes arrive, the picture's destination has been compared with their source.
+  claim before io.save_or_print(_, _) { protect_input returned _ }
+
   // What goes to standard error is the report on the stations that were read.
   claim before Stderr.write(written) {
     last schedule.read returned stations

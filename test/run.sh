@@ -16,26 +16,8 @@ cmp printed.ppm saved.ppm
 "$PROGRAM" day.csv 2> report > default.ppm
 test "$(head -n 2 default.ppm)" = "$(printf 'P6\n1440 40')"
 
-# The input is safe even when it's redirected, and it can be a pipe.
-code=0
-"$PROGRAM" -o day.csv < day.csv 2> report || code=$?
-test "$code" = 2
+# The input can be a pipe.
 cat day.csv | "$PROGRAM" 2> report | cmp - default.ppm
-
-# It's safe when a script has already read a title line from it.
-{ echo "Tuesday's passes"; cat day.csv; } > titled.csv
-code=0
-{ read -r title; "$PROGRAM" -o titled.csv 2> report; } < titled.csv || code=$?
-test "$code" = 2
-
-# It's safe under another name too.
-ln day.csv hard.csv
-ln -s day.csv soft.csv
-for name in hard.csv soft.csv; do
-  code=0
-  "$PROGRAM" day.csv -o "$name" 2> report || code=$?
-  test "$code" = 2
-done
 
 "$PROGRAM" day.csv -o /dev/null 2> report
 "$PROGRAM" day.csv -o /dev/stdout 2> report | cmp - default.ppm

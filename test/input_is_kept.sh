@@ -1,0 +1,48 @@
+#!/bin/sh
+# However the built program, $PROGRAM, is given a file of passes, and however the picture is sent
+# to that same file, it refuses and leaves the file as it was. It runs in an empty folder.
+set -eu
+
+# The first line is blank, so that a script can read it and leave the passes.
+printf '\nstation,mission,kind,start,end\nTroll,Aqua,request,0,43200\n' > original.csv
+cp original.csv day.csv
+ln day.csv hard.csv
+ln -s day.csv soft.csv
+"$PROGRAM" day.csv > expected.ppm 2> report
+
+named() { "$PROGRAM" day.csv "$@"; }
+linked() { "$PROGRAM" soft.csv "$@"; }
+redirected() { "$PROGRAM" "$@" < day.csv; }
+redirected_and_named() { "$PROGRAM" /dev/stdin "$@" < day.csv; }
+open_for_writing() { "$PROGRAM" "$@" <> day.csv; }
+partly_read() { { read -r _; "$PROGRAM" "$@"; } < day.csv; }
+
+failures=0
+for way_in in named linked redirected redirected_and_named open_for_writing partly_read; do
+  for way_out in '-o day.csv' '-o hard.csv' '-o soft.csv' '-o /dev/stdout >> day.csv' \
+    '>> day.csv' '1<> day.csv'; do
+    code=0
+    eval "$way_in $way_out" 2> report || code=$?
+    if [ "$code" != 2 ] || ! grep -q 'would overwrite the input' report || ! cmp -s original.csv day.csv; then
+      echo "$way_in $way_out: exit code $code"
+      failures=$((failures + 1))
+    fi
+
+    # A save replaces the file, which would part it from its hard link.
+    cp original.csv day.csv
+    ln -f day.csv hard.csv
+    ln -sf day.csv soft.csv
+  done
+
+  # Any other file gets the picture.
+  "$way_in" -o saved.ppm 2> report
+  "$way_in" > printed.ppm 2> report
+  cmp expected.ppm saved.ppm
+  cmp expected.ppm printed.ppm
+done
+
+test "$failures" = 0
+
+# A device can be both input and output, since it keeps nothing that could be lost.
+"$PROGRAM" < /dev/null > /dev/null 2> report || true
+grep -q 'there are no passes to draw' report
