@@ -27,8 +27,10 @@
 - A pass that ends where it starts is allowed, and covers nothing.
 - Columns of the CSV may come in any order, and extra ones are ignored.
 - An input with no passes is refused, since viewers can't open a picture with no height.
-- The picture is never saved over the input file by `-o`, nor printed on a terminal. An `-o` that
-  names a character device other than /dev/null is refused, since it may be a terminal.
+- The picture is never written to the input file, whether that's named or redirected. It can't tell
+  where a pipe's passes came from, and a shell's `>` empties the file before the command starts.
+- The picture is never printed on a terminal. An `-o` that names a character device other than
+  /dev/null is refused, since it may be one.
 - Unrequested time is reported only as far as it's within the day. It isn't an error, so the exit
   code is still 0.
 - A pass that lies wholly outside the day is counted in the report, and its station still has a row.

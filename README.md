@@ -92,7 +92,7 @@ ordinary ones, at spans from a second to a day and in rows of many heights.
 - That the PPM's bytes reach the file or standard output, that a saved picture is whole or left as
   it was, and the exit codes.
 
-Checked on every run, and tested: the options' ranges, that `-o` isn't the input, and that the
-picture isn't going to a terminal.
+Checked on every run, and tested: the options' ranges, and that the picture isn't going to the input
+file or a terminal.
 
 A million passes at 200 stations take about a second.

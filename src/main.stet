@@ -34,25 +34,36 @@ claim before io.save_or_print(_, _) { Stderr.write returned :done }
 
 type Failure = invalid(Text) | cannot_start(Text) | write_failed(Text)
 
-fn read_input(options: Options) -> List<u8> {
-  out = options.out?.path()
-  if options.file is some(file) {
-    protect_input(io.stat(file.path()), out)
-    io.reader(file.path()).read_all()
-  } else if io.open_stdin() is some(redirected) {
-    protect_input(redirected.stat(), out)
-    redirected.read_all()
-  } else {
-    io.read_stdin()
+fn read_input(file: Path?) -> List<u8> { io.reader_or_stdin(file).read_all() }
+
+// Fails if the picture would go to the file that the passes come from. With no path, each is a
+// standard stream, which may have been redirected to a file.
+fn protect_input(file: Path?, out: Path?) {
+  input = stat_input(file) catch e { fail Failure.cannot_start("{e}") }
+  output = stat_output(out) catch e { fail Failure.write_failed("can't write the picture: {e}") }
+
+  // A terminal or a socket is often both, and keeps nothing that could be lost.
+  if input is some(source) and source.kind is not :char_device | :socket {
+    if output is some(target) and source.is_same_file(target) {
+      fail Failure.cannot_start("the picture would overwrite the input")
+    }
   }
 }
 
-fn protect_input(input: io.Stat?, out: Path?) {
-  path = out else return
-  output = io.stat(path) catch e { fail Failure.write_failed("can't write the picture: {e}") }
-  if input is some(source) and output is some(target) and source.is_same_file(target) {
-    fail Failure.cannot_start("the picture would overwrite the input")
-  }
+fn stat_input(file: Path?) -> io.Stat? {
+  if file is some(path) { return io.stat(path) }
+
+  // Stdin only describes a file that's unread and read-only, but needs no help from /dev.
+  if Stdin.stat_file() is :ok(stat) { stat } else { stat_stream("/dev/stdin") }
+}
+
+fn stat_output(out: Path?) -> io.Stat? {
+  if out is some(path) { io.stat(path) } else { stat_stream("/dev/stdout") }
+}
+
+// A stream works even where its name can't be looked at, so that doesn't stop the run.
+fn stat_stream(name: Path) -> io.Stat? {
+  io.stat(name) catch _ { none }
 }
 
 // Only a standard stream can be asked whether it's a terminal, so a path to any other character
@@ -111,7 +122,8 @@ fn run(options: Options) {
     fail Failure.cannot_start("a picture can't be printed on a terminal, so use -o PICTURE")
   }
 
-  input = read_input(options) catch io.Error(e) { fail Failure.cannot_start("{e}") }
+  protect_input(options.file?.path(), options.out?.path())
+  input = read_input(options.file?.path()) catch e { fail Failure.cannot_start("{e}") }
   stations = parse(input)
   timelines = timelines_of(stations)
   if Stderr.write(report.text(stations, timelines)) is not :done {
