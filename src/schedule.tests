@@ -63,3 +63,9 @@ test "an accent counts, but not how it's encoded" {
   expect stations.size == 1
   expect stations[0].missions.map(mission => mission.requests.size) == [1, 2]
 }
+
+test "a Turkish name is the same in capitals" {
+  stations = read(header + "Gölbaşı,İmece,request,0,9\nGÖLBAŞI,imece,grant,0,9\n")
+  expect stations.map(station => station.name) == ["Gölbaşı"]
+  expect stations[0].missions.map(mission => mission.name) == ["İmece"]
+}
