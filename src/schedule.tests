@@ -69,3 +69,27 @@ test "a Turkish name is the same in capitals" {
   expect stations.map(station => station.name) == ["Gölbaşı"]
   expect stations[0].missions.map(mission => mission.name) == ["İmece"]
 }
+
+// Whether rows with these two spellings are filed as one station, and as one mission.
+fn is_one_name(one: Str, other: Str) -> Bool {
+  stations = read(header + "{one},{one},request,0,1\n{other},{other},request,0,1\n")
+  stations.size == 1 and stations[0].missions.size == 1
+}
+
+test "every letter is the same in each of its cases" {
+  var split = List<Text>()
+  for code in 0..=0x10ffff {
+    letter = Char.of(u32(code)) else continue
+    name = "{letter}"
+    for other in [unicode.upper(name), unicode.lower(name)] {
+      if other != name and not is_one_name(name, other) { split.push("{name} {other}") }
+    }
+  }
+
+  // Turkish and Azerbaijani have pairs of their own.
+  for (small, capital) in [("i", "İ"), ("ı", "I")] {
+    if not is_one_name(small, capital) { split.push("{small} {capital}") }
+  }
+
+  expect split == []
+}
