@@ -23,7 +23,8 @@
 
 ## Other rules
 - Names that differ only in case, in the spaces around them or in how an accent is encoded are the
-  same station or mission. The first spelling is the one that's shown.
+  same station or mission. The first spelling is the one that's shown. For Turkish's sake, i, ı, I
+  and İ are all one letter.
 - A pass that ends where it starts is allowed, and covers nothing.
 - Columns of the CSV may come in any order, and extra ones are ignored.
 - An input with no passes is refused, since viewers can't open a picture with no height.

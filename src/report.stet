@@ -2,6 +2,7 @@
 import printf { replace_control_chars }
 import unicode
 import ./day { Stretch }
+import ./names
 import ./schedule { Station }
 import ./timeline { Timeline }
 
@@ -121,7 +122,7 @@ fn unrequested_time(by_mission: Map<Text, List<Finding>>) -> Text {
   if by_mission.is_empty() { return "All of the day's granted time was requested.\n" }
 
   var out = "Granted without a request, and left out of the picture:\n"
-  missions = by_mission.keys().sorted_by(name => unicode.name_key(name))
+  missions = by_mission.keys().sorted_by(name => names.key(name))
   for at, mission in missions {
     invariant every done in missions[..at] { out.contains(section(done, by_mission[done])) }
 

@@ -4,6 +4,7 @@ part proofs/schedule
 import csv
 import unicode
 import ./day { Interval }
+import ./names
 
 pub data Mission { name: Text, requests: List<Interval> = [], grants: List<Interval> = [] }
 pub data Station { name: Text, missions: List<Mission> }
@@ -110,8 +111,8 @@ pub spec fn key_of(name: Str) -> Text? {
   known_key(name)
 }
 
-// This is optional so that claims needn't show that `name_key` returns.
-fn known_key(name: Str) -> Text? { unicode.name_key(name) }
+// This is optional so that claims needn't show that `names.key` returns.
+fn known_key(name: Str) -> Text? { names.key(name) }
 
 fn group_rows(text: Str) -> List<Station> {
   claim if succeeds { groups(result, passes_read()) }
@@ -228,9 +229,9 @@ fn Grouping.add(edit self, pass: Pass) {
   claim @passes == old @passes + [pass]
 
   // A mission is spelled the same way at every station.
-  key = unicode.name_key(pass.mission)
+  key = names.key(pass.mission)
   name = @spellings.get_or_insert(key, pass.mission)
-  edit station = @drafts.get_or_insert(unicode.name_key(pass.station), Draft { name: pass.station })
+  edit station = @drafts.get_or_insert(names.key(pass.station), Draft { name: pass.station })
   station.add(key, name, pass)
 
   @passes = proof_only(@passes + [pass])

@@ -56,7 +56,7 @@ test "a mistake is refused with its line" {
     == "line 2: mission: there's no column with this name"
 }
 
-// The proofs take name_key's word for which names are the same.
+// The proofs take names.key's word for which names are the same.
 test "an accent counts, but not how it's encoded" {
   rows = "Malargüe,Pléiades,request,0,1\nMalargu\u{308}e,Ple\u{301}iades,request,0,1\nMalargüe,Pleiades,request,0,1\n"
   stations = read(header + rows)
