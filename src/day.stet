@@ -56,6 +56,7 @@ pub fn Columns.count(self) -> Span { length.ceil_div(@span) }
 pub fn Columns.column_of(self, second: Int) -> Int {
   require 0 <= second < length
   claim 0 <= result < @count()
+  claim result * @span <= second < (result + 1) * @span
   claim every column in 0..@count() { @stretch(column).has(second) == (column == result) }
 
   second / @span

@@ -117,12 +117,14 @@ fn known_key(name: Str) -> Text? { names.key(name) }
 fn group_rows(text: Str) -> List<Station> {
   claim if succeeds { groups(result, passes_read()) }
 
-  // The text is read to its end.
+  // The text is read to its end, and every row but the header goes through `next_pass`.
   claim if succeeds { last next_pass returned none }
+  claim if succeeds { csv.Reader.next.calls.size == 1 + next_pass.calls.size }
 
   var reader = csv.named_reader(text, ','), grouping = Grouping {}
   while next_pass(edit reader) is some(pass) {
     invariant grouping.passes == passes_read()
+    invariant csv.Reader.next.calls.size == 1 + next_pass.calls.size
 
     grouping.add(pass)
   }
