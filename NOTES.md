@@ -9,6 +9,15 @@
 - **What makes time contested?** We take "two missions wanted the same antenna" as requests by two
   different missions. It stays contested once it's granted to one of them. A grant that overlaps
   another mission's time without a request of its own is reported, and isn't a contest.
+- **Is a grant that runs past midnight checked there too?** We report unrequested time only within
+  the day. So a request of [86000, 86400) with a grant of [86000, 90000) gets no mention, and the
+  extra hour is only found if the next day's file has that grant too.
+- **Are names that only look alike the same?** We keep them apart if they differ in an invisible
+  character, such as a pasted zero-width space, or in the spaces inside them. A station then gets
+  two rows, and a contest between those isn't shown. They could be merged, or refused.
+- **Should it refuse to send the report and the picture to one file?** We allow it, and exit with 0.
+  After `> day.ppm 2>&1` the report comes before the header, so viewers can't open the file, and
+  after `-o day.ppm 2> day.ppm` the report is lost.
 
 ## Rules that must always hold
 1. A pass covers exactly the seconds that it shares with a pixel's span, and across a row those add
@@ -26,13 +35,17 @@
   same station or mission. The first spelling is the one that's shown. For Turkish's sake, i, ı, I
   and İ are all one letter.
 - A pass that ends where it starts is allowed, and covers nothing.
-- Columns of the CSV may come in any order, and extra ones are ignored.
+- Columns of the CSV may come in any order, and extra ones are ignored. A header that repeats a name
+  is refused, even an extra column's. Headings and kinds are in lower case.
+- Names are ordered by their characters' codes, ignoring case, so Évora comes after Zurich, and
+  DSS-14 before DSS-5.
 - An input with no passes is refused, since viewers can't open a picture with no height.
 - The picture is never written to the input file, whether that's named or redirected. It can't tell
   where a pipe's passes came from, and a shell's `>` empties the file before the command starts.
 - The picture is never printed on a terminal. An `-o` that names a character device other than
   /dev/null is refused, since it may be one.
-- Unrequested time is reported only as far as it's within the day. It isn't an error, so the exit
-  code is still 0.
+- Unrequested time isn't an error, so the exit code is still 0.
 - A pass that lies wholly outside the day is counted in the report, and its station still has a row.
 - The report is written first, and if that fails there's no picture.
+- A run that's interrupted while it saves leaves the old picture, and a hidden file beside it whose
+  name ends in `.saving~`.

@@ -24,7 +24,8 @@ The totals are of the antenna's time, so overlapping passes count once. Granted 
 are parts of the requested time, and a second can be both.
 
 With no file it reads standard input, and with no `-o` it writes to standard output. It exits with 1
-for bad input, 2 for a bad option or a file that can't be read, and 3 if it can't write.
+for bad input, 2 for a bad option or a file that can't be read, and 3 if it can't write. If the
+picture's reader closes the pipe, as `head` does, it stops with 141.
 
 ## The input
 
@@ -81,16 +82,16 @@ memory isn't proved.
 The proofs stop at the following, which are only tested. A slow model that looks at every second
 checks the whole report and every line of the picture, on passes at round times and on busy days of
 ordinary ones, at spans from a second to a day and in rows of many heights.
-- Splitting the CSV into rows and cells, which names count as the same, and that good input is
-  accepted.
+- Reading the whole input, splitting it into rows and cells, which names count as the same, and that
+  good input is accepted.
 - The order of the stations and missions, and which spelling is shown.
 - The four colors themselves, rounding a channel to an sRGB byte, and the ruler. A byte can't leave
   0 to 255.
 - The rest of the report's text: the table of rows, each mission's total, the clock times, the count
   of passes outside the day, and that it lists nothing twice and nothing more. The function that
   counts a row's seconds is proved, but not where its answers go in the table.
-- That the PPM's bytes reach the file or standard output, that a saved picture is whole or left as
-  it was, and the exit codes.
+- That the PPM's bytes, and no others, reach the file or standard output, that a saved picture is
+  whole or left as it was, and the exit codes.
 
 Checked on every run, and tested: the options' ranges, and that the picture isn't going to the input
 file or a terminal.
