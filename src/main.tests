@@ -60,6 +60,67 @@ test "time that wasn't requested is reported, and isn't drawn" with scenarios {
   })
 }
 
+// Returns the report on these rows, which have to be accepted.
+fn report_on(rows: Str) -> Text {
+  result = run_command("-o day.ppm", input: header + rows)
+  expect result.exit_code == 0 and result.stdout == ""
+  result.stderr
+}
+
+test "a pasted station's name doesn't hide a contest" with scenarios {
+  with_tool(() => {
+    expect report_on("Punta Arenas,Aqua,request,0,600\nPunta\u{a0}Arenas,Terra,request,300,900\n")
+      == """
+        row  station       requested  granted  contested
+          1  Punta Arenas      900 s      0 s      300 s
+
+        All of the day's granted time was requested.
+
+        """
+
+    rows = """
+      Punta Arenas,Aqua,request,0,600
+      Punta \u{200b} Arenas \u{200e},Terra,request,500,900
+      \u{feff}PUNTA\tARE\u{ad}NAS,Aura,request,880,1010
+      """
+    expect report_on(rows).contains("  1  Punta Arenas     1010 s      0 s      120 s\n\n")
+  })
+}
+
+test "a pasted mission's name isn't blamed for time that it requested" with scenarios {
+  with_tool(() => {
+    expect report_on("Troll,Landsat 9,request,0,600\nTroll,Landsat\u{a0}9\u{2060},grant,0,690\n")
+      .ends_with("picture:\n  Landsat 9: 90 s\n    Troll [600, 690), from 00:10:00\n")
+  })
+}
+
+test "a space, a hyphen and nothing make three names" with scenarios {
+  rows = """
+    SG 2,Aqua,request,0,600
+    SG\u{200b}2,Terra,request,300,1000
+    SG-2,Aura,request,100,1200
+    """
+  with_tool(() => {
+    expect report_on(rows) == """
+      row  station  requested  granted  contested
+        1  SG 2         600 s      0 s        0 s
+        2  SG-2        1100 s      0 s        0 s
+        3  SG\u{200b}2          700 s      0 s        0 s
+
+      All of the day's granted time was requested.
+
+      """
+  })
+}
+
+test "a name with nothing to see is blank" with scenarios {
+  rows = "Troll,Aqua,request,0,600\n\u{200b} \u{2060},Aqua,request,0,600\n"
+  with_tool(() => {
+    expect run_command("-o day.ppm", input: header + rows)
+      == refusal(1, "line 3: station: can't be blank")
+  })
+}
+
 fn expect_model(all_passes: [model.Pass], span: Int, row_height: Int) {
   rows = model.rows_of(all_passes, span)
   ruler = model.ruler_of(span)
