@@ -2,8 +2,19 @@
 import random
 
 // With few names, passes often meet. These are in order of name.
-pub type Site = kiruna | troll
-pub type Craft = aqua | landsat | terra
+pub table Site | label: Str {
+  sg_2         | "sg 2"
+  sg2          | "sg2"
+}
+
+pub table Craft | label: Str {
+  aqua          | "aqua"
+  landsat       | "landsat 9"
+  terra         | "terra"
+}
+
+// Ways to write a name that leave it the same name.
+pub type Spelling = plain | shouted | pasted
 
 // A time that's on, or a second away from, one of a few round numbers.
 pub data Time { sixth: Sixth, nudge: Nudge }
@@ -27,8 +38,7 @@ pub type When =
   | in_rush(Rush, delay: Delay, length: Delay)
   | anywhere(Start, length: Delay)
 
-// `is_shouted` has the pass's names written in capitals.
-pub data Pass { site: Site, craft: Craft, is_grant: Bool, when: When, is_shouted: Bool }
+pub data Pass { site: Site, craft: Craft, is_grant: Bool, when: When, spelling: Spelling }
 
 fn Pass.start(self) -> Int {
   match @when {
@@ -46,7 +56,11 @@ fn Pass.end(self) -> Int {
 }
 
 fn Pass.spell(self, name: Str) -> Text {
-  if @is_shouted { name.upper_ascii() } else { name }
+  match @spelling {
+    :plain => name
+    :shouted => name.upper_ascii()
+    :pasted => "\u{200b}" + name.replace(" ", "\u{a0}\u{200b} ")
+  }
 }
 
 // Generated lists are short, and their numbers are small. This is a day of 300 ordinary passes.
@@ -58,7 +72,7 @@ pub fn busy_day(seed: Int) -> List<Pass> {
       craft: Craft.all[rng.below(3)],
       is_grant: rng.below(2) == 0,
       when: :anywhere(rng.below(90_000) - 2000, rng.below(1200)),
-      is_shouted: rng.below(2) == 0,
+      spelling: Spelling.all[rng.below(3)],
     })
   }
 
@@ -69,7 +83,7 @@ pub fn csv_of(passes: [Pass]) -> Text {
   var text = "station,mission,kind,start,end\n"
   for pass in passes {
     kind = if pass.is_grant { "grant" } else { "request" }
-    names = "{pass.spell(pass.site.name)},{pass.spell(pass.craft.name)}"
+    names = "{pass.spell(pass.site.label)},{pass.spell(pass.craft.label)}"
     text.add("{names},{kind},{pass.start()},{pass.end()}\n")
   }
 
@@ -154,12 +168,12 @@ pub fn report_of(passes: [Pass]) -> Text {
 
 fn site_name(passes: [Pass], site: Site) -> Text {
   first = passes.first_where(pass => pass.site == site) else panic("the site has no pass")
-  first.spell(site.name)
+  first.spell(site.label)
 }
 
 fn craft_name(passes: [Pass], craft: Craft) -> Text {
   first = passes.first_where(pass => pass.craft == craft) else panic("the craft has no pass")
-  first.spell(craft.name)
+  first.spell(craft.label)
 }
 
 // No name or total here is wider than its heading.
@@ -181,7 +195,9 @@ fn totals(passes: [Pass]) -> Text {
       if is_granted { granted += 1 }
     }
 
-    text.add("  {at + 1}  {site_name(passes, site).pad_end(7)}{"{requested} s".pad_start(11)}")
+    name = site_name(passes, site)
+    padding = " ".repeat(7 - name.replace("\u{200b}", "").char_count())
+    text.add("  {at + 1}  {name}{padding}{"{requested} s".pad_start(11)}")
     text.add("{"{granted} s".pad_start(9)}{"{contested} s".pad_start(11)}\n")
   }
 

@@ -1,3 +1,6 @@
+import random
+import unicode
+
 const header = "station,mission,kind,start,end\n"
 
 fn refusal(text: Str) -> Text {
@@ -92,4 +95,103 @@ test "every letter is the same in each of its cases" {
   }
 
   expect split == []
+}
+
+const invisible: List<Int> = [
+  0xad, 0x200b, 0x200c, 0x200d, 0x200e, 0x200f, 0x202a, 0x202b, 0x202c, 0x202d, 0x202e, 0x2060,
+  0xfeff,
+]
+
+// Unicode's White_Space.
+const spaces: List<Int> = [
+  0x9, 0xa, 0xb, 0xc, 0xd, 0x20, 0x85, 0xa0, 0x1680, 0x2000, 0x2001, 0x2002, 0x2003, 0x2004, 0x2005,
+  0x2006, 0x2007, 0x2008, 0x2009, 0x200a, 0x2028, 0x2029, 0x202f, 0x205f, 0x3000,
+]
+
+fn char_of(code: Int) -> Char { Char.of(u32(code)) else panic("it isn't a character") }
+
+test "of all characters, just the invisible ones are ignored, and just white space is a space" {
+  set_time_limit(120s)
+  var ignored = List<Int>(), spaced = List<Int>(), blank = List<Int>()
+  for code in 0..=0x10ffff {
+    char = Char.of(u32(code)) else continue
+    key = names.key("a{char}b")
+    if key == "ab" { ignored.push(code) }
+    if key == "a b" { spaced.push(code) }
+    if Name.of("{char}") is none { blank.push(code) }
+  }
+
+  expect ignored == invisible
+  expect spaced == spaces
+  expect blank == (invisible + spaces).sorted()
+}
+
+test "letters of different alphabets stay apart" {
+  expect not is_one_name("Aqua", "\u{410}qua")
+  expect not is_one_name("Troll", "Tr\u{3bf}ll")
+}
+
+// Up to two of these characters.
+fn some_of(codes: [Int], edit rng: random.Rng) -> Text {
+  var text = ""
+  for _ in 0..rng.below(3) { text.push_char(char_of(codes[rng.below(codes.size)])) }
+  text
+}
+
+// The name with any run of white space for each space, and invisible characters anywhere.
+fn pasted(name: Str, edit rng: random.Rng) -> Text {
+  either = invisible + spaces
+  var text = some_of(either, edit rng)
+  for char in name.chars {
+    if char == ' ' {
+      text.push_char(char_of(spaces[rng.below(spaces.size)]))
+      text.add(some_of(either, edit rng))
+    } else {
+      text.push_char(char)
+      text.add(some_of(invisible, edit rng))
+    }
+  }
+
+  text + some_of(either, edit rng)
+}
+
+// Names that differ by little. Some have a mark that has to find its letter.
+const close_names: List<Text> = [
+  "SG 2",
+  "sg 2",
+  "SG2",
+  "SG-2",
+  "SG",
+  "S G 2",
+  "Malargüe",
+  "Malargu\u{308}e",
+  "Malargue",
+  "İmece",
+  "I\u{307}mece",
+  "imece",
+]
+
+// All that the picture and the report's numbers are made from.
+fn without_names(stations: [Station]) -> List<List<Mission>> {
+  stations.map(station => station.missions.map(mission => Mission { ..mission, name: "" }))
+}
+
+test "pasting names changes neither how passes are grouped nor their order" (seed: Int) {
+  var rng = random.new(seed), typed: Text = header, messy: Text = header
+  for start in 0..30 {
+    station = close_names[rng.below(close_names.size)]
+    mission = close_names[rng.below(close_names.size)]
+    rest = "{Kind.all[rng.below(2)].name},{start},100\n"
+    typed.add("{station},{mission},{rest}")
+    messy.add("\"{pasted(station, edit rng)}\",\"{pasted(mission, edit rng)}\",{rest}")
+  }
+
+  expect without_names(read(messy)) == without_names(read(typed))
+}
+
+test "a name of just white space and invisible characters is refused" (seed: Int) {
+  var rng = random.new(seed)
+  name = pasted("", edit rng)
+  expect refusal(header + "\"{name}\",b,grant,0,1\n") == "line 2: station: can't be blank"
+  expect refusal(header + "a,\"{name}\",grant,0,1\n") == "line 2: mission: can't be blank"
 }
