@@ -12,9 +12,6 @@
 - **Is a grant that runs past midnight checked there too?** We report unrequested time only within
   the day. So a request of [86000, 86400) with a grant of [86000, 90000) gets no mention, and the
   extra hour is only found if the next day's file has that grant too.
-- **Are names that only look alike the same?** We keep them apart if they differ in an invisible
-  character, such as a pasted zero-width space, or in the spaces inside them. A station then gets
-  two rows, and a contest between those isn't shown. They could be merged, or refused.
 - **Should it refuse to send the report and the picture to one file?** We allow it, and exit with 0.
   After `> day.ppm 2>&1` the report comes before the header, so viewers can't open the file, and
   after `-o day.ppm 2> day.ppm` the report is lost.
@@ -29,16 +26,18 @@
 4. A pixel blends the colors by their shares of its span, with no second counted twice, and its
    channels stay between 0 and 255.
 5. The picture's header matches its width and height.
+6. Adding the invisible characters that README.md lists to a name, or swapping a run of its white
+   space for another, never changes the picture or any number in the report.
 
 ## Other rules
-- Names that differ only in case, in the spaces around them or in how an accent is encoded are the
-  same station or mission. The first spelling is the one that's shown. For Turkish's sake, i, ı, I
-  and İ are all one letter.
+- For Turkish's sake, i, ı, I and İ are all one letter in a name.
+- The report shows a name's first spelling with its odd spaces and invisible characters. A tab, a
+  line break or a mark of direction in it may appear as U+FFFD.
 - A pass that ends where it starts is allowed, and covers nothing.
 - Columns of the CSV may come in any order, and extra ones are ignored. A header that repeats a name
   is refused, even an extra column's. Headings and kinds are in lower case.
-- Names are ordered by their characters' codes, ignoring case, so Évora comes after Zurich, and
-  DSS-14 before DSS-5.
+- Names are ordered by their characters' codes, ignoring all that's ignored when they're compared.
+  So Évora comes after Zurich, and DSS-14 before DSS-5.
 - An input with no passes is refused, since viewers can't open a picture with no height.
 - The picture is never written to the input file, whether that's named or redirected. It can't tell
   where a pipe's passes came from, and a shell's `>` empties the file before the command starts.

@@ -38,6 +38,17 @@ It's CSV, with a line for each request or grant:
 Times are whole seconds from the start of the day. A pass includes its start but not its end, and is
 clipped to the day, which is [0, 86400).
 
+Two names are the same station or mission, shown as it was first spelled, if they differ only in:
+- case, or how an accent is encoded
+- these invisible characters, wherever they stand: U+00AD, U+200B to U+200F, U+202A to U+202E,
+  U+2060 and U+FEFF
+- white space, such as tabs and no-break spaces. It's dropped from a name's ends, and any run of it
+  inside a name counts as one plain space.
+
+A name that this leaves blank is refused. Nothing else is merged: `SG 2`, `SG2` and `SG-2` are three
+stations, and letters of different alphabets stay apart even if they look alike. Such names get a
+row each, and no contest between them is shown.
+
 ## The picture
 
 Each station has a row, in order of name, that's 40 pixels high (`--row-height PIXELS`). Each pixel
@@ -83,7 +94,7 @@ The proofs stop at the following, which are only tested. A slow model that looks
 checks the whole report and every line of the picture, on passes at round times and on busy days of
 ordinary ones, at spans from a second to a day and in rows of many heights.
 - Reading the whole input, splitting it into rows and cells, which names count as the same, and that
-  good input is accepted.
+  good input is accepted. Every character of Unicode is tried in a name.
 - The order of the stations and missions, and which spelling is shown.
 - The four colors themselves, rounding a channel to an sRGB byte, and the ruler. A byte can't leave
   0 to 255.

@@ -2,7 +2,6 @@
 part proofs/schedule
 
 import csv
-import unicode
 import ./day { Interval }
 import ./names
 
@@ -12,7 +11,7 @@ pub data Station { name: Text, missions: List<Mission> }
 pub data Invalid { line: Int, message: Text }
 
 pub type Kind = request | grant
-type Name = Text where not unicode.trim(it).is_empty(), "can't be blank"
+type Name = Text where not names.is_blank(it), "can't be blank"
 
 data Row { station: Name, mission: Name, kind: Text, start: Int, end: Int }
 Row is csv.Csv
