@@ -22,6 +22,21 @@ cat day.csv | "$PROGRAM" 2> report | cmp - default.ppm
 "$PROGRAM" day.csv -o /dev/null 2> report
 "$PROGRAM" day.csv -o /dev/stdout 2> report | cmp - default.ppm
 
+# The report and the picture can't share a file, though they can share a device.
+refusal='contention: the picture and the report would go to the same file'
+code=0
+"$PROGRAM" day.csv > day.ppm 2>&1 || code=$?
+test "$code $(cat day.ppm)" = "2 $refusal"
+
+code=0
+"$PROGRAM" day.csv -o day.ppm 2> day.ppm || code=$?
+test "$code $(cat day.ppm)" = "2 $refusal"
+
+"$PROGRAM" day.csv > /dev/null 2>&1
+"$PROGRAM" day.csv -o day.ppm > log 2>&1
+cmp default.ppm day.ppm
+cmp report log
+
 # On a real terminal, which util-linux's script provides, no name for it gets the picture.
 if script -qec true /dev/null < /dev/null > /dev/null 2>&1; then
   for name in /dev/stdout /dev/stderr /dev/tty; do
