@@ -1,0 +1,70 @@
+#!/bin/sh
+# However the built program, $PROGRAM, is told to send its report and its picture to one regular
+# file, it refuses and writes neither. Anywhere else, both arrive whole. It runs in an empty folder.
+set -eu
+
+printf 'station,mission,kind,start,end\nTroll,Aqua,grant,0,43200\n' > day.csv
+"$PROGRAM" day.csv > expected.ppm 2> expected.txt
+echo 'contention: the picture and the report would go to the same file' > refusal
+
+# Gives one empty file three names. A save replaces a file, which would part it from its hard link.
+make_file() {
+  rm -f "$1" "$1.hard" "$1.soft"
+  : > "$1"
+  ln "$1" "$1.hard"
+  ln -s "$1" "$1.soft"
+}
+
+failures=0
+wrong() {
+  echo "$1: exit code $code"
+  failures=$((failures + 1))
+}
+
+draw() {
+  make_file one
+  make_file other
+  code=0
+  eval "\"\$PROGRAM\" day.csv $1" || code=$?
+}
+
+expect_refusal() {
+  draw "$1"
+  { [ "$code" = 2 ] && cmp -s refusal one; } || wrong "$1"
+}
+
+# Stet's runtime may add a notice of its own when a save parts a file from its hard link.
+has_report() { grep -v '^A saved file had other names (hard links)' "$1" | cmp -s expected.txt -; }
+
+mkdir folder
+for picture in '-o one' '-o one.hard' '-o one.soft' '-o folder/../one' '-o "$PWD/one"' '> one' \
+  '>> one.hard' '1<> one.soft' '-o /dev/stdout > one' '-o /dev/fd/1 > one' '-o /dev/fd/3 3> one'; do
+  if [ "$picture" = '-o one.hard' ]; then saved=one.hard; else saved=one; fi
+  for redirect in '2>' '2>>' '2<>'; do
+    for name in '' .hard .soft; do
+      expect_refusal "$picture $redirect one$name"
+
+      draw "$picture $redirect other$name"
+      { [ "$code" = 0 ] && cmp -s expected.ppm "$saved" && has_report other; } ||
+        wrong "$picture $redirect other$name"
+    done
+  done
+done
+
+for both in '> one 2>&1' '2> one >&2' '-o one > one 2>&1' '-o /dev/stderr 2> one' \
+  '-o /dev/fd/2 2> one' '-o /dev/fd/3 2> one 3>&2'; do
+  expect_refusal "$both"
+done
+
+# A caller's temporary file often has no name left.
+make_file one
+code=0
+{ rm one; "$PROGRAM" day.csv || code=$?; } > one 2>&1
+{ [ "$code" = 2 ] && cmp -s refusal one.hard; } || wrong 'a file whose name was removed'
+
+test "$failures" = 0
+
+# A pipe can carry both.
+cat expected.txt expected.ppm > both
+"$PROGRAM" day.csv 2>&1 | cmp - both
+"$PROGRAM" day.csv -o /dev/stderr 2>&1 | cmp - both
