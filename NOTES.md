@@ -12,9 +12,10 @@
 - **Is a grant that runs past midnight checked there too?** We report unrequested time only within
   the day. So a request of [86000, 86400) with a grant of [86000, 90000) gets no mention, and the
   extra hour is only found if the next day's file has that grant too.
-- **Should it refuse to send the report and the picture to one file?** We allow it, and exit with 0.
-  After `> day.ppm 2>&1` the report comes before the header, so viewers can't open the file, and
-  after `-o day.ppm 2> day.ppm` the report is lost.
+- **Should it refuse to run when it can't see where a stream leads?** Rule 7 depends on looking at
+  /dev/stdout and /dev/stderr. That's denied if the file's full path can't be followed, as when it's
+  over 4,096 bytes long. We carry on, since refusing would also stop runs that use two files. So
+  there `> day.ppm 2>&1` still spoils the picture, with exit 0.
 
 ## Rules that must always hold
 1. A pass covers exactly the seconds that it shares with a pixel's span, and across a row those add
@@ -28,6 +29,7 @@
 5. The picture's header matches its width and height.
 6. Adding the invisible characters that README.md lists to a name, or swapping a run of its white
    space for another, never changes the picture or any number in the report.
+7. A run that exits with 0 never wrote its report and its picture to the same regular file.
 
 ## Other rules
 - For Turkish's sake, i, ı, I and İ are all one letter in a name.
@@ -41,6 +43,8 @@
 - An input with no passes is refused, since viewers can't open a picture with no height.
 - The picture is never written to the input file, whether that's named or redirected. It can't tell
   where a pipe's passes came from, and a shell's `>` empties the file before the command starts.
+- Where the picture and the report would go is checked before the input is read, so that refusal
+  comes before any about the passes. Its message goes to standard error, and so into the shared file.
 - The picture is never printed on a terminal. An `-o` that names a character device other than
   /dev/null is refused, since it may be one.
 - Unrequested time isn't an error, so the exit code is still 0.

@@ -27,6 +27,10 @@ With no file it reads standard input, and with no `-o` it writes to standard out
 for bad input, 2 for a bad option or a file that can't be read, and 3 if it can't write. If the
 picture's reader closes the pipe, as `head` does, it stops with 141.
 
+It also exits with 2, and writes neither report nor picture, if standard error and the picture would
+go to the same regular file, as with `> day.ppm 2>&1`. They can share a pipe or /dev/null. It can't
+tell if the system won't show it where a stream leads, as for a file whose path is very long.
+
 ## The input
 
 It's CSV, with a line for each request or grant:
@@ -105,6 +109,6 @@ ordinary ones, at spans from a second to a day and in rows of many heights.
   whole or left as it was, and the exit codes.
 
 Checked on every run, and tested: the options' ranges, and that the picture isn't going to the input
-file or a terminal.
+file, the report's file or a terminal.
 
 A million passes at 200 stations take about a second.

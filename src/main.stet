@@ -40,12 +40,21 @@ fn read_input(file: Path?) -> List<u8> { io.reader_or_stdin(file).read_all() }
 // standard stream, which may have been redirected to a file.
 fn protect_input(file: Path?, out: Path?) {
   input = stat_input(file) catch e { fail Failure.cannot_start("{e}") }
-  output = stat_output(out) catch e { fail Failure.write_failed("can't write the picture: {e}") }
+  output = stat_output(out)
 
   // A terminal or a socket is often both, and keeps nothing that could be lost.
   if input is some(source) and source.kind is not :char_device | :socket {
     if output is some(target) and source.is_same_file(target) {
       fail Failure.cannot_start("the picture would overwrite the input")
+    }
+  }
+}
+
+// Fails if the picture would go to the regular file that standard error was redirected to.
+fn protect_report(out: Path?) {
+  if stat_output(out) is some(target) and target.kind is :file {
+    if stat_stderr() is some(log) and log.is_same_file(target) {
+      fail Failure.cannot_start("the picture and the report would go to the same file")
     }
   }
 }
@@ -58,8 +67,11 @@ fn stat_input(file: Path?) -> io.Stat? {
 }
 
 fn stat_output(out: Path?) -> io.Stat? {
-  if out is some(path) { io.stat(path) } else { stat_stream("/dev/stdout") }
+  path = out else return stat_stream("/dev/stdout")
+  io.stat(path) catch e { fail Failure.write_failed("can't write the picture: {e}") }
 }
+
+fn stat_stderr() -> io.Stat? { stat_stream("/dev/stderr") }
 
 // A stream works even where its name can't be looked at, so that doesn't stop the run.
 fn stat_stream(name: Path) -> io.Stat? {
@@ -102,6 +114,14 @@ fn run(options: Options) {
   // However the passes arrive, the picture's destination has been compared with their source.
   claim before io.save_or_print(_, _) { protect_input returned _ }
 
+  // The report isn't written to a regular file that the picture is going to.
+  claim before Stderr.write(_) {
+    last stat_output(options.out?.path()) returned output
+      and if output is some(target) and target.kind is :file {
+        last stat_stderr returned errors and not (errors is some(log) and log.is_same_file(target))
+      }
+  }
+
   // What goes to standard error is the report on the stations that were read.
   claim before Stderr.write(written) {
     last schedule.read returned stations
@@ -123,6 +143,7 @@ fn run(options: Options) {
   }
 
   protect_input(options.file?.path(), options.out?.path())
+  protect_report(options.out?.path())
   input = read_input(options.file?.path()) catch e { fail Failure.cannot_start("{e}") }
   stations = parse(input)
   timelines = timelines_of(stations)
