@@ -204,6 +204,19 @@ test "bad input is refused, and no picture is saved" with scenarios {
   })
 }
 
+test "a missing column is blamed on the header's line" with scenarios {
+  with_tool(() => {
+    expect run_command("-o day.ppm", input: "station,mission,start,end\nTroll,Aqua,0,600\n")
+      == refusal(1, "line 1: kind: there's no column with this name")
+    expect run_command(
+      "-o day.ppm",
+      input: "\n\nstation,mission,kind,start\n\nTroll,Aqua,request,0\n",
+    ) == refusal(1, "line 3: end: there's no column with this name")
+    expect run_command("-o day.ppm", input: "station,mission,start,end\n")
+      == refusal(1, "there are no passes to draw")
+  })
+}
+
 test "options are checked" with scenarios {
   with_tool(() => {
     option = each("--span 0", "--span 86401", "--row-height 0", "--row-height 1001")

@@ -56,7 +56,7 @@ test "a mistake is refused with its line" {
   expect refusal(header + "a,b,grant,0\n")
     == "line 2: a row has a different number of cells than the header"
   expect refusal("station,kind,start,end\na,grant,0,1\n")
-    == "line 2: mission: there's no column with this name"
+    == "line 1: mission: there's no column with this name"
 }
 
 // The proofs take names.key's word for which names are the same.
