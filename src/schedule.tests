@@ -195,3 +195,37 @@ test "a name of just white space and invisible characters is refused" (seed: Int
   expect refusal(header + "\"{name}\",b,grant,0,1\n") == "line 2: station: can't be blank"
   expect refusal(header + "a,\"{name}\",grant,0,1\n") == "line 2: mission: can't be blank"
 }
+
+type Column = station | mission | kind | start | end
+type Slip = no_heading | second_heading | bad_cell
+type BlankLines = Int where 0 <= it <= 3
+
+test "a mistake in any column is blamed on the line that has it" (
+  column: Column,
+  slip: Slip,
+  above: BlankLines,
+  below: BlankLines,
+  is_spaced: Bool,
+  is_from_windows: Bool,
+) {
+  var headings = Column.all.map(other => "{other.name}")
+  var cells: List<Text> = ["Troll", "Aqua", "grant", "0", "1"]
+  at = Int(column)
+  match slip {
+    :no_heading => headings[at] = "note"
+    :second_heading => {
+      headings.push("\t{column.name}")
+      cells.push(copy cells[at])
+    }
+    :bad_cell => cells[at] = ""
+  }
+
+  (mark, newline) = if is_from_windows { ("\u{feff}", "\r\n") } else { ("", "\n") }
+  comma = if is_spaced { " , " } else { "," }
+  text = "{mark}{newline.repeat(above)}{headings.join(comma)}{newline.repeat(1 + below)}{cells.join(comma)}"
+  line = if slip is :bad_cell { above + below + 2 } else { above + 1 }
+
+  // The message has the heading as it was written, with any spaces.
+  parts = refusal(text).split(':').map(part => "{part.trim()}")
+  expect parts[..2] == ["line {line}", "{column.name}"]
+}
