@@ -38,6 +38,8 @@
 - A pass that ends where it starts is allowed, and covers nothing.
 - Columns of the CSV may come in any order, and extra ones are ignored. A header that repeats a name
   is refused, even an extra column's. Headings and kinds are in lower case.
+- A missing or repeated column is reported at the header's own line. An input with no passes is
+  refused as that, even if it lacks a column too.
 - Names are ordered by their characters' codes, ignoring all that's ignored when they're compared.
   So Évora comes after Zurich, and DSS-14 before DSS-5.
 - An input with no passes is refused, since viewers can't open a picture with no height.

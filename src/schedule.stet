@@ -26,10 +26,6 @@ pub fn read(text: Str) -> List<Station> {
   group_rows(text) catch e {
     match e {
       csv.ParseError(error) => fail Invalid { line: error.line, message: "{error.kind.message()}" }
-      csv.RecordError(error) => fail Invalid {
-        line: error.line,
-        message: "{error.column}: {error.message}",
-      }
       Invalid(error) => fail error
     }
   }
@@ -121,7 +117,8 @@ fn group_rows(text: Str) -> List<Station> {
   claim if succeeds { csv.Reader.next.calls.size == 1 + next_pass.calls.size }
 
   var reader = csv.named_reader(text, ','), grouping = Grouping {}
-  while next_pass(edit reader) is some(pass) {
+  header_line = reader.line
+  while next_pass(edit reader, header_line) is some(pass) {
     invariant grouping.passes == passes_read()
     invariant csv.Reader.next.calls.size == 1 + next_pass.calls.size
 
@@ -131,7 +128,7 @@ fn group_rows(text: Str) -> List<Station> {
   grouping.stations()
 }
 
-fn next_pass(edit reader: csv.Reader) -> Pass? {
+fn next_pass(edit reader: csv.Reader, header_line: Int) -> Pass? {
   // No row is skipped, and a pass has just what its row says.
   claim csv.Reader.next.calls.size == 1
   claim if succeeds and result is none { csv.Reader.next returned false }
@@ -140,7 +137,12 @@ fn next_pass(edit reader: csv.Reader) -> Pass? {
   }
 
   if not reader.next() { return none }
-  row = reader.decode<Row>(csv.RecordOptions { trim_cells: true })
+  row = reader.decode<Row>(csv.RecordOptions { trim_cells: true }) catch e {
+    // A missing or repeated heading only comes to light here, but it's the header's mistake.
+    line = if has_one_heading(reader.names, e.column) { e.line } else { header_line }
+    fail Invalid { line, message: "{e.column}: {e.message}" }
+  }
+
   kind = Kind.from_name(row.kind)
     else fail Invalid { line: reader.line, message: "kind: must be request or grant" }
   if row.end < row.start {
@@ -149,6 +151,12 @@ fn next_pass(edit reader: csv.Reader) -> Pass? {
 
   interval = Interval { start: row.start, end: row.end }
   Pass { station: row.station, mission: row.mission, kind, interval }
+}
+
+// Like `trim_cells`, this ignores the spaces and tabs around a heading.
+fn has_one_heading(headings: [Text], column: Str) -> Bool {
+  padding = ascii_set(" \t")
+  headings.count(heading => heading.trim_chars(padding) == column.trim_chars(padding)) == 1
 }
 
 spec fn Row.spells(self, pass: Pass) -> Bool {
