@@ -1,17 +1,6 @@
 # Notes
 
 ## Open questions
-- **Whose request covers a grant?** The spec says "granted time outside every request". We take that
-  as every request by the same mission at the same station, so a grant of time that only another
-  mission asked for is reported too.
-- **Should such time be drawn at all?** The spec says "never silently drawn". We report it and leave
-  it out of the picture, so that everything shown as granted was asked for.
-- **What makes time contested?** We take "two missions wanted the same antenna" as requests by two
-  different missions. It stays contested once it's granted to one of them. A grant that overlaps
-  another mission's time without a request of its own is reported, and isn't a contest.
-- **Is a grant that runs past midnight checked there too?** We report unrequested time only within
-  the day. So a request of [86000, 86400) with a grant of [86000, 90000) gets no mention, and the
-  extra hour is only found if the next day's file has that grant too.
 - **Should it refuse to run when it can't see where a stream leads?** Rule 7 depends on looking at
   /dev/stdout and /dev/stderr. That's denied if the file's full path can't be followed, as when it's
   over 4,096 bytes long. We carry on, since refusing would also stop runs that use two files. So
@@ -20,10 +9,10 @@
 ## Rules that must always hold
 1. A pass covers exactly the seconds that it shares with a pixel's span, and across a row those add
    up to its length within the day.
-2. A second is contested just when two different missions requested it at that station. Passes that
-   only share an endpoint never are.
-3. Every second that a mission was granted without asking is reported under that mission, and is
-   never drawn as granted.
+2. A second is contested just when two different missions requested it at that station, whether it
+   was granted or not. Passes that only share an endpoint never are.
+3. Only the same mission's request at the same station covers a grant. Every other second of the day
+   that a mission was granted is reported under that mission, and is never drawn as granted.
 4. A pixel blends the colors by their shares of its span, with no second counted twice, and its
    channels stay between 0 and 255.
 5. The picture's header matches its width and height.
@@ -49,7 +38,8 @@
   comes before any about the passes. Its message goes to standard error, and so into the shared file.
 - The picture is never printed on a terminal. An `-o` that names a character device other than
   /dev/null is refused, since it may be one.
-- Unrequested time isn't an error, so the exit code is still 0.
+- Unrequested time isn't an error, so the exit code is still 0. Nor is it a contest, even where it
+  overlaps another mission's time.
 - A pass that lies wholly outside the day is counted in the report, and its station still has a row.
 - The report is written first, and if that fails there's no picture.
 - A run that's interrupted while it saves leaves the old picture, and a hidden file beside it whose

@@ -40,7 +40,8 @@ It's CSV, with a line for each request or grant:
     Troll,Aqua,grant,8930,9700
 
 Times are whole seconds from the start of the day. A pass includes its start but not its end, and is
-clipped to the day, which is [0, 86400).
+clipped to the day, which is [0, 86400). Time outside the day isn't checked, even in a pass that runs
+past midnight. So a request of [86000, 86400) with a grant of [86000, 90000) gets no mention.
 
 Two names are the same station or mission, shown as it was first spelled, if they differ only in:
 - case, or how an accent is encoded
@@ -97,8 +98,10 @@ memory isn't proved.
 The proofs stop at the following, which are only tested. A slow model that looks at every second
 checks the whole report and every line of the picture, on passes at round times and on busy days of
 ordinary ones, at spans from a second to a day and in rows of many heights.
-- Reading the whole input, splitting it into rows and cells, which names count as the same, and that
-  good input is accepted. Every character of Unicode is tried in a name.
+- Reading the whole input, splitting it into rows and cells, that good input is accepted, and which
+  line a mistake is blamed on.
+- Which names count as the same, or as blank. Every character of Unicode is tried in a name, and
+  names are pasted at random with invisible characters and other white space.
 - The order of the stations and missions, and which spelling is shown.
 - The four colors themselves, rounding a channel to an sRGB byte, and the ruler. A byte can't leave
   0 to 255.

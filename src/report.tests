@@ -46,6 +46,11 @@ test "passes outside the day are counted" {
     """
 }
 
+test "time past midnight isn't checked" {
+  expect report_of("Troll,Aqua,request,86000,86400\nTroll,Aqua,grant,86000,90000")
+    .ends_with("\nAll of the day's granted time was requested.\n")
+}
+
 test "a name can't add a line to the report, or steer a terminal" {
   report = report_of("\"Tr\noll\",\"Aqua\u{1b}[2J\n\",grant,0,1")
   expect report.lines().size == 6
