@@ -5,6 +5,8 @@
   /dev/stdout and /dev/stderr. That's denied if the file's full path can't be followed, as when it's
   over 4,096 bytes long. We carry on, since refusing would also stop runs that use two files. So
   there `> day.ppm 2>&1` still spoils the picture, with exit 0.
+- **Should it refuse to send the report to the input file?** We allow it, and exit with 0. After
+  `day.csv -o day.ppm 2>> day.csv` the report follows the passes, and the next run refuses the file.
 
 ## Rules that must always hold
 1. A pass covers exactly the seconds that it shares with a pixel's span, and across a row those add
