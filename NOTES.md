@@ -1,12 +1,7 @@
 # Notes
 
 ## Open questions
-- **Should it refuse to run when it can't see where a stream leads?** Rule 7 depends on looking at
-  /dev/stdout and /dev/stderr. That's denied if the file's full path can't be followed, as when it's
-  over 4,096 bytes long. We carry on, since refusing would also stop runs that use two files. So
-  there `> day.ppm 2>&1` still spoils the picture, with exit 0.
-- **Should it refuse to send the report to the input file?** We allow it, and exit with 0. After
-  `day.csv -o day.ppm 2>> day.csv` the report follows the passes, and the next run refuses the file.
+None.
 
 ## Rules that must always hold
 1. A pass covers exactly the seconds that it shares with a pixel's span, and across a row those add
@@ -19,13 +14,19 @@
    channels stay between 0 and 255.
 5. The picture's header matches its width and height.
 6. Adding the invisible characters that README.md lists to a name, or swapping a run of its white
-   space for another, never changes the picture or any number in the report.
-7. A run that exits with 0 never wrote its report and its picture to the same regular file.
+   space for another, never changes the picture or any number in the report or the list.
+7. A run that exits with 0 never wrote its report to the same regular file as its picture or list,
+   provided that it could see where its streams lead.
+8. Every second in dispute is in exactly one entry of the list, with its true outcome and parts, and
+   no other second is in any.
+9. At each station, the entries in which two or more missions requested the time add up to exactly
+   its contested total, and the double-booked entries to its total in the report.
+10. A mission's five totals add up to the length of the entries that name it.
 
 ## Other rules
 - For Turkish's sake, i, ı, I and İ are all one letter in a name.
-- The report shows a name's first spelling with its odd spaces and invisible characters. A tab, a
-  line break or a mark of direction in it may appear as U+FFFD.
+- The report and the list show a name's first spelling with its odd spaces and invisible characters.
+  A tab, a line break or a mark of direction in it may appear as U+FFFD.
 - A pass that ends where it starts is allowed, and covers nothing.
 - Columns of the CSV may come in any order, and extra ones are ignored. A header that repeats a name
   is refused, even an extra column's. Headings and kinds are in lower case.
@@ -33,13 +34,20 @@
   refused as that, even if it lacks a column too.
 - Names are ordered by their characters' codes, ignoring all that's ignored when they're compared.
   So Évora comes after Zurich, and DSS-14 before DSS-5.
-- An input with no passes is refused, since viewers can't open a picture with no height.
+- An input with no passes is refused, since viewers can't open a picture with no height. It's
+  refused in the same words with `--disputes`.
 - The picture is never written to the input file, whether that's named or redirected. It can't tell
   where a pipe's passes came from, and a shell's `>` empties the file before the command starts.
 - Where the picture and the report would go is checked before the input is read, so that refusal
   comes before any about the passes. Its message goes to standard error, and so into the shared file.
+- A run goes on when it can't see where a stream leads, as when the file's full path is over 4,096
+  bytes long, since refusing would also stop runs that use two files. There `> day.ppm 2>&1` spoils
+  the picture, with exit 0.
+- The report may be appended to the input, as by `2>> day.csv`, since a refusal would land there too.
 - The picture is never printed on a terminal. An `-o` that names a character device other than
   /dev/null is refused, since it may be one.
+- The list may go to a terminal or another device. Every other rule here on where the picture goes,
+  and when, holds for the list too.
 - Unrequested time isn't an error, so the exit code is still 0. Nor is it a contest, even where it
   overlaps another mission's time.
 - A pass that lies wholly outside the day is counted in the report, and its station still has a row.
