@@ -163,7 +163,7 @@ pub fn ruler_of(span: Int) -> List<u8> {
 }
 
 pub fn report_of(passes: [Pass]) -> Text {
-  totals(passes) + "\n" + unrequested(passes) + outside(passes)
+  totals(passes) + "\n" + unrequested(passes) + double_booked(passes) + outside(passes)
 }
 
 fn site_name(passes: [Pass], site: Site) -> Text {
@@ -229,6 +229,21 @@ fn unrequested(passes: [Pass]) -> Text {
 
   if text.is_empty() { return "All of the day's granted time was requested.\n" }
   "Granted without a request, and left out of the picture:\n{text}"
+}
+
+fn double_booked(passes: [Pass]) -> Text {
+  var text = ""
+  for site in Site.all {
+    given = Craft.all.map(craft => marks(passes, site, craft, true))
+    var total = 0
+    for second in 0..86_400 {
+      if given.count(marked => marked[second]) >= 2 { total += 1 }
+    }
+
+    if total > 0 { text.add("  {site_name(passes, site)}: {total} s\n") }
+  }
+
+  if text.is_empty() { "" } else { "\nGranted to two or more missions at once:\n{text}" }
 }
 
 // Cuts the time of day out of std's 1970-01-01T12:34:56Z.

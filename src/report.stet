@@ -24,13 +24,14 @@ pub fn text(stations: [Station], timelines: [Timeline]) -> Text {
   row_key(stations, timelines)
     + "\n"
     + unrequested_time(findings_by_mission(stations))
+    + double_bookings(stations, timelines)
     + outside_the_day(stations)
 }
 
 fn row_key(stations: [Station], timelines: [Timeline]) -> Text {
   var rows: List<List<Text>> = [["row", "station", "requested", "granted", "contested"]]
   for at, station in stations {
-    Timeline { requested, granted, contested } = timelines[at]
+    Timeline { requested, granted, contested, .. } = timelines[at]
     rows.push([
       "{at + 1}",
       station.name,
@@ -154,6 +155,19 @@ fn Finding.line(self) -> Text {
 
   Stretch { start, end } = @stretch
   "    {replace_control_chars(@station)} [{start}, {end}), from {clock(start)}\n"
+}
+
+fn double_bookings(stations: [Station], timelines: [Timeline]) -> Text {
+  var lines = ""
+  for at, station in stations {
+    total = timelines[at].double_booked.size()
+    if total > 0 {
+      lines.add("  {replace_control_chars(station.name)}: {total} s\n")
+    }
+  }
+
+  if lines.is_empty() { return "" }
+  "\nGranted to two or more missions at once:\n{lines}"
 }
 
 // Without this, a file of Unix times would pass for a quiet day.

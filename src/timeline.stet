@@ -1,4 +1,4 @@
-// Decides which of a station's seconds are requested, granted and contested.
+// Decides which of a station's seconds are requested, granted, contested and double-booked.
 part proofs/timeline
 
 import ./day { Interval, Stretch }
@@ -12,8 +12,14 @@ spec fn is_during(passes: [Interval], second: Int) -> Bool {
 spec fn wants(mission: Mission, second: Int) -> Bool { is_during(mission.requests, second) }
 spec fn holds(mission: Mission, second: Int) -> Bool { is_during(mission.grants, second) }
 
-// Granted and contested seconds are also requested, and a second can be both.
-pub data Timeline { requested: Seconds, granted: Seconds, contested: Seconds }
+// Granted and contested seconds are also requested, and a second can be both. A double-booked one
+// was granted to two or more missions, whether they requested it or not.
+pub data Timeline {
+  requested: Seconds,
+  granted: Seconds,
+  contested: Seconds,
+  double_booked: Seconds,
+}
 
 pub fn Timeline.of(missions: [Mission]) -> Timeline {
   claim every second: Int {
@@ -29,8 +35,12 @@ pub fn Timeline.of(missions: [Mission]) -> Timeline {
     result.contested.has(second) == (missions.count(mission => wants(mission, second)) >= 2)
   }
 
-  // Each mission's own requests are merged first, so that it can't contest itself.
-  var requests = List<Stretch>(), grants = List<Stretch>()
+  claim every second: Int {
+    result.double_booked.has(second) == (missions.count(mission => holds(mission, second)) >= 2)
+  }
+
+  // Each mission's own passes are merged first, so that it can't contest or double-book itself.
+  var requests = List<Stretch>(), grants = List<Stretch>(), bookings = List<Stretch>()
   for at, next in missions {
     invariant every second: Int {
       depth(requests, second) == missions[..at].count(mission => wants(mission, second))
@@ -41,14 +51,21 @@ pub fn Timeline.of(missions: [Mission]) -> Timeline {
         == any mission in missions[..at] { wants(mission, second) and holds(mission, second) }
     }
 
+    invariant every second: Int {
+      depth(bookings, second) == missions[..at].count(mission => holds(mission, second))
+    }
+
+    booked = seconds_of(next.grants)
     requests.extend(seconds_of(next.requests).stretches)
-    grants.extend(seconds_of(next.grants).without(unrequested(next)).stretches)
+    grants.extend(booked.without(unrequested(next)).stretches)
+    bookings.extend(booked.stretches)
   }
 
   Timeline {
     requested: Seconds.in_any(requests),
     granted: Seconds.in_any(grants),
     contested: Seconds.in_several(requests),
+    double_booked: Seconds.in_several(bookings),
   }
 }
 

@@ -38,6 +38,12 @@ test "another mission's request doesn't excuse a grant" {
   expect pairs(Timeline.of([mission([(0, 60)]), intruder]).granted).is_empty()
 }
 
+test "it takes two missions' grants to double-book a second, and no request" {
+  twice = mission([], [(0, 60), (30, 90)])
+  expect pairs(Timeline.of([twice, mission([(0, 120)], [(90, 120)])]).double_booked).is_empty()
+  expect pairs(Timeline.of([twice, mission([], [(89, 120)])]).double_booked) == [(89, 90)]
+}
+
 test "only the day itself counts" {
   early = mission([(-60, 0)], [(-90, 5)])
   expect pairs(unrequested(early)) == [(0, 5)]
