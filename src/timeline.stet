@@ -78,7 +78,7 @@ pub fn unrequested(mission: Mission) -> Seconds {
   seconds_of(mission.grants).without(seconds_of(mission.requests))
 }
 
-fn seconds_of(passes: [Interval]) -> Seconds {
+pub fn seconds_of(passes: [Interval]) -> Seconds {
   claim every second: Int { result.has(second) == is_during(passes, second) }
 
   Seconds.in_any(passes.filter_map(pass => pass.clipped()))
