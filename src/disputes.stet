@@ -4,8 +4,21 @@ import ./schedule { Mission }
 import ./seconds { Seconds }
 import ./timeline
 
-pub type Outcome = open | settled | misgranted | double_booked
-pub type Part = won | lost | waiting | double_booked | taken
+pub table Outcome | label: Str {
+  open            | "open"
+  settled         | "settled"
+  misgranted      | "misgranted"
+  double_booked   | "double-booked"
+}
+
+// These are in the order of a mission's totals.
+pub table Part  | label: Str {
+  won           | "won"
+  lost          | "lost"
+  waiting       | "waiting"
+  double_booked | "double-booked"
+  taken         | "taken"
+}
 
 // `mission` is a position among the station's missions.
 pub data Party { mission: Size, part: Part }

@@ -185,6 +185,6 @@ fn outside_the_day(stations: [Station]) -> Text {
   "\nLeft out {count.with_noun("pass", "passes")} wholly outside the day, which is [0, {day.length}).\n"
 }
 
-fn clock(second: day.Second) -> Text {
+pub fn clock(second: day.Second) -> Text {
   [second / 3600, second / 60 % 60, second % 60].map(part => part.zero_pad(2)).join(":")
 }
