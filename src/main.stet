@@ -1,8 +1,9 @@
-// The command: reads a day's passes, reports on them, and writes their picture.
+// The command: reads a day's passes, reports on them, and writes their picture or their disputes.
 import cli
 import io
 import system
 import ./day { Columns }
+import ./listing
 import ./picture
 import ./ppm
 import ./report
@@ -15,8 +16,9 @@ import ./timeline { Timeline }
 // the rows, and lists granted time that wasn't requested.
 data Options {
   file: cli.File?,
-  out: cli.File?,                      // save the picture here, in place of printing it
-  span: day.Span = 60,                 // the seconds in each pixel column
+  out: cli.File?,  // save the picture or list here, in place of printing it
+  disputes: Bool,  // list who wanted the antenna and who got it, in place of the picture
+  span: day.Span = 60,  // the seconds in each pixel column
   row_height: picture.RowHeight = 40,  // the height of each station's row
 }
 
@@ -27,34 +29,37 @@ Options is cli.Cli {
   row_height as "--row-height PIXELS"
 }
 
-// The picture has one way out, which is the call that `run` makes after the report.
+// The picture or list has one way out, which is a call that `run` makes after the report.
 claim never uses files except [files.read, io.save_or_print]
 claim never uses Stdout except [io.save_or_print, cli.read, cli.report]
 claim before io.save_or_print(_, _) { Stderr.write returned :done }
 
 type Failure = invalid(Text) | cannot_start(Text) | write_failed(Text)
 
+// What the run writes, as messages call it.
+type Product = picture | list
+
 fn read_input(file: Path?) -> List<u8> { io.reader_or_stdin(file).read_all() }
 
-// Fails if the picture would go to the file that the passes come from. With no path, each is a
+// Fails if the product would go to the file that the passes come from. With no path, each is a
 // standard stream, which may have been redirected to a file.
-fn protect_input(file: Path?, out: Path?) {
+fn protect_input(file: Path?, out: Path?, product: Product) {
   input = stat_input(file) catch e { fail Failure.cannot_start("{e}") }
-  output = stat_output(out)
+  output = stat_output(out, product)
 
   // A terminal or a socket is often both, and keeps nothing that could be lost.
   if input is some(source) and source.kind is not :char_device | :socket {
     if output is some(target) and source.is_same_file(target) {
-      fail Failure.cannot_start("the picture would overwrite the input")
+      fail Failure.cannot_start("the {product.name} would overwrite the input")
     }
   }
 }
 
-// Fails if the picture would go to the regular file that standard error was redirected to.
-fn protect_report(out: Path?) {
-  if stat_output(out) is some(target) and target.kind is :file {
+// Fails if the product would go to the regular file that standard error was redirected to.
+fn protect_report(out: Path?, product: Product) {
+  if stat_output(out, product) is some(target) and target.kind is :file {
     if stat_stderr() is some(log) and log.is_same_file(target) {
-      fail Failure.cannot_start("the picture and the report would go to the same file")
+      fail Failure.cannot_start("the {product.name} and the report would go to the same file")
     }
   }
 }
@@ -66,9 +71,11 @@ fn stat_input(file: Path?) -> io.Stat? {
   if Stdin.stat_file() is :ok(stat) { stat } else { stat_stream("/dev/stdin") }
 }
 
-fn stat_output(out: Path?) -> io.Stat? {
+fn stat_output(out: Path?, product: Product) -> io.Stat? {
   path = out else return stat_stream("/dev/stdout")
-  io.stat(path) catch e { fail Failure.write_failed("can't write the picture: {e}") }
+  io.stat(path) catch e {
+    fail Failure.write_failed("can't write the {product.name}: {e}")
+  }
 }
 
 fn stat_stderr() -> io.Stat? { stat_stream("/dev/stderr") }
@@ -108,15 +115,15 @@ fn timelines_of(stations: [Station]) -> List<Timeline> {
 }
 
 fn run(options: Options) {
-  // No picture goes out unless the report has.
+  // No picture or list goes out unless the report has.
   claim before io.save_or_print(_, _) { Stderr.write returned :done }
 
-  // However the passes arrive, the picture's destination has been compared with their source.
+  // However the passes arrive, the destination has been compared with their source.
   claim before io.save_or_print(_, _) { protect_input returned _ }
 
-  // The report isn't written to a regular file that the picture is going to.
+  // The report isn't written to a regular file that the picture or list is going to.
   claim before Stderr.write(_) {
-    last stat_output(options.out?.path()) returned output
+    last stat_output(options.out?.path(), _) returned output
       and if output is some(target) and target.kind is :file {
         last stat_stderr returned errors and not (errors is some(log) and log.is_same_file(target))
       }
@@ -135,15 +142,25 @@ fn run(options: Options) {
         == picture.draw(timelines_of(stations), Columns { span: options.span }, options.row_height)
   }
 
-  claim before schedule.read(text) { last read_input returned input and text.bytes == input }
-  claim if succeeds { ppm.Image.write returned _ }
+  // So is the list.
+  claim before listing.write(listed, _) {
+    last schedule.read returned stations and listed == stations
+  }
 
-  if leads_to_terminal(options.out?.path()) {
+  claim before schedule.read(text) { last read_input returned input and text.bytes == input }
+  claim if options.disputes {
+    ppm.Image.write never called and if succeeds { listing.write returned _ }
+  } else {
+    listing.write never called and if succeeds { ppm.Image.write returned _ }
+  }
+
+  product: Product = if options.disputes { :list } else { :picture }
+  if product is :picture and leads_to_terminal(options.out?.path()) {
     fail Failure.cannot_start("a picture can't be printed on a terminal, so use -o PICTURE")
   }
 
-  protect_input(options.file?.path(), options.out?.path())
-  protect_report(options.out?.path())
+  protect_input(options.file?.path(), options.out?.path(), product)
+  protect_report(options.out?.path(), product)
   input = read_input(options.file?.path()) catch e { fail Failure.cannot_start("{e}") }
   stations = parse(input)
   timelines = timelines_of(stations)
@@ -151,9 +168,14 @@ fn run(options: Options) {
     fail Failure.write_failed("can't write the report")
   }
 
-  image = picture.draw(timelines, Columns { span: options.span }, options.row_height)
-  io.save_or_print(options.out?.path(), add => image.write(add)) catch e {
-    fail Failure.write_failed("can't write the picture: {e}")
+  match product {
+    :picture => {
+      image = picture.draw(timelines, Columns { span: options.span }, options.row_height)
+      io.save_or_print(options.out?.path(), add => image.write(add))
+    }
+    :list => io.save_or_print(options.out?.path(), add => listing.write(stations, add))
+  } catch e {
+    fail Failure.write_failed("can't write the {product.name}: {e}")
   }
 }
 

@@ -191,6 +191,56 @@ test "the narrowest spans and the tallest rows match the model" with scenarios {
   expect_model(model.busy_day(1), span, row_height)
 }
 
+const one_dispute = header + """
+  Troll,Terra,request,300,900
+  Troll,Aqua,request,0,600
+  Troll,Aqua,grant,0,600
+  Troll,Terra,grant,600,900
+  """
+
+const its_list = """
+  Troll [300, 600), from 00:05:00, 300 s: settled
+    Aqua: won
+    Terra: lost
+
+  By mission:
+    Aqua: 300 s won, 0 s lost, 0 s waiting, 0 s double-booked, 0 s taken
+    Terra: 0 s won, 300 s lost, 0 s waiting, 0 s double-booked, 0 s taken
+
+  """
+
+test "the list takes the picture's place, and the report stays the same" with scenarios {
+  with_tool(() => {
+    report = run_command("-o day.ppm", input: one_dispute).stderr
+    expect report.ends_with("All of the day's granted time was requested.\n")
+
+    size = each("", "--span 7001 --row-height 1")
+    expect run_command("--disputes {size}", input: one_dispute)
+      == CommandResult { stdout: its_list, stderr: report }
+    expect run_command("--disputes {size} -o day.txt", input: one_dispute)
+      == CommandResult { stderr: report }
+    expect read_file("day.txt") == its_list
+  })
+}
+
+test "the list can't overwrite the input" with scenarios {
+  with_tool(() => {
+    expect run_command("day.csv --disputes -o day.csv")
+      == refusal(2, "the list would overwrite the input")
+    expect read_file("day.csv") == passes
+  })
+}
+
+test "bad input is refused, and no list is saved" with scenarios {
+  with_tool(() => {
+    expect run_command("--disputes -o day.txt", input: header + "Troll,Aqua,grant,2,1")
+      == refusal(1, "line 2: the end is before the start")
+    expect run_command("--disputes -o day.txt", input: header)
+      == refusal(1, "there are no passes to draw")
+    expect read_file_bytes("day.txt") is none
+  })
+}
+
 test "bad input is refused, and no picture is saved" with scenarios {
   with_tool(() => {
     expect run_command("-o day.ppm", input: header + "Troll,Aqua,grant,2,1")
@@ -220,7 +270,7 @@ test "a missing column is blamed on the header's line" with scenarios {
 test "options are checked" with scenarios {
   with_tool(() => {
     option = each("--span 0", "--span 86401", "--row-height 0", "--row-height 1001")
-    expect run_command("day.csv {option}").exit_code == 2
+    expect run_command("day.csv {option} {each("", "--disputes")}").exit_code == 2
   })
 }
 
@@ -240,7 +290,7 @@ test "the picture isn't printed on a terminal" with scenarios {
   })
 }
 
-test "a picture that can't be saved is an error" with scenarios {
+test "a picture or list that can't be saved is an error" with scenarios {
   with_tool(() => {
     main_host().edit_disk(disk => {
       disk.files["private/day.ppm"] = []
@@ -249,14 +299,25 @@ test "a picture that can't be saved is an error" with scenarios {
 
     // The code is the same whatever is in the way, and wherever the passes come from.
     out = each("nowhere/day.ppm", "private/day.ppm", "day.csv/day.ppm", ".", "x".repeat(300))
-    result = run_command("{each("day.csv", "")} -o {out}", input: passes)
+    (option, product) = each(("", "picture"), ("--disputes", "list"))
+    result = run_command("{each("day.csv", "")} {option} -o {out}", input: passes)
     expect result.exit_code == 3
-    expect result.stderr.contains("contention: can't write the picture: ")
+    expect result.stderr.contains("contention: can't write the {product}: ")
   })
 }
 
 test "whatever fails, the picture is saved whole or not at all" with scenarios {
   with_tool(() => check_all_or_nothing("day.csv --span 21600 -o day.ppm"))
+}
+
+test "whatever fails, the list is saved whole or not at all" with scenarios {
+  with_tool(() => check_all_or_nothing("day.csv --disputes -o day.txt"))
+}
+
+test "a list and a picture that are saved under one name don't mix" with scenarios {
+  with_tool(
+    () => check_concurrent("day.csv --disputes -o day.out", "day.csv --span 7200 -o day.out")
+  )
 }
 
 test "two runs that save the same picture don't mix" with scenarios {

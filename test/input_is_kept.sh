@@ -1,6 +1,6 @@
 #!/bin/sh
-# However the built program, $PROGRAM, is given a file of passes, and however the picture is sent
-# to that same file, it refuses and leaves the file as it was. It runs in an empty folder.
+# However the built program, $PROGRAM, is given a file of passes, and however the picture or list
+# is sent to that same file, it refuses and leaves the file as it was. It runs in an empty folder.
 set -eu
 
 # The first line is blank, so that a script can read it and leave the passes.
@@ -9,6 +9,7 @@ cp original.csv day.csv
 ln day.csv hard.csv
 ln -s day.csv soft.csv
 "$PROGRAM" day.csv > expected.ppm 2> report
+"$PROGRAM" day.csv --disputes > expected.txt 2> report
 
 named() { "$PROGRAM" day.csv "$@"; }
 linked() { "$PROGRAM" soft.csv "$@"; }
@@ -18,27 +19,36 @@ open_for_writing() { "$PROGRAM" "$@" <> day.csv; }
 partly_read() { { read -r _; "$PROGRAM" "$@"; } < day.csv; }
 
 failures=0
+expect_refusal() {
+  code=0
+  eval "$2" 2> report || code=$?
+  if [ "$code" != 2 ] || ! grep -q "the $1 would overwrite the input" report || ! cmp -s original.csv day.csv; then
+    echo "$2: exit code $code"
+    failures=$((failures + 1))
+  fi
+
+  # A save replaces the file, which would part it from its hard link.
+  cp original.csv day.csv
+  ln -f day.csv hard.csv
+  ln -sf day.csv soft.csv
+}
+
 for way_in in named linked redirected redirected_and_named open_for_writing partly_read; do
   for way_out in '-o day.csv' '-o hard.csv' '-o soft.csv' '-o /dev/stdout >> day.csv' \
     '>> day.csv' '1<> day.csv'; do
-    code=0
-    eval "$way_in $way_out" 2> report || code=$?
-    if [ "$code" != 2 ] || ! grep -q 'would overwrite the input' report || ! cmp -s original.csv day.csv; then
-      echo "$way_in $way_out: exit code $code"
-      failures=$((failures + 1))
-    fi
-
-    # A save replaces the file, which would part it from its hard link.
-    cp original.csv day.csv
-    ln -f day.csv hard.csv
-    ln -sf day.csv soft.csv
+    expect_refusal picture "$way_in $way_out"
+    expect_refusal list "$way_in --disputes $way_out"
   done
 
-  # Any other file gets the picture.
+  # Any other file gets the picture or the list.
   "$way_in" -o saved.ppm 2> report
   "$way_in" > printed.ppm 2> report
   cmp expected.ppm saved.ppm
   cmp expected.ppm printed.ppm
+  "$way_in" --disputes -o saved.txt 2> report
+  "$way_in" --disputes > printed.txt 2> report
+  cmp expected.txt saved.txt
+  cmp expected.txt printed.txt
 done
 
 test "$failures" = 0

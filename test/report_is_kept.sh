@@ -3,9 +3,13 @@
 # file, it refuses and writes neither. Anywhere else, both arrive whole. It runs in an empty folder.
 set -eu
 
+# With the argument --disputes, it tries all of that for the list.
+option=${1:-}
+if [ -z "$option" ]; then product=picture; else product=list; fi
+
 printf 'station,mission,kind,start,end\nTroll,Aqua,grant,0,43200\n' > day.csv
-"$PROGRAM" day.csv > expected.ppm 2> expected.txt
-echo 'contention: the picture and the report would go to the same file' > refusal
+"$PROGRAM" day.csv $option > expected.out 2> expected.txt
+echo "contention: the $product and the report would go to the same file" > refusal
 
 # Gives one empty file three names. A save replaces a file, which would part it from its hard link.
 make_file() {
@@ -17,7 +21,7 @@ make_file() {
 
 failures=0
 wrong() {
-  echo "$1: exit code $code"
+  echo "$option $1: exit code $code"
   failures=$((failures + 1))
 }
 
@@ -25,7 +29,7 @@ draw() {
   make_file one
   make_file other
   code=0
-  eval "\"\$PROGRAM\" day.csv $1" || code=$?
+  eval "\"\$PROGRAM\" day.csv $option $1" || code=$?
 }
 
 expect_refusal() {
@@ -45,7 +49,7 @@ for picture in '-o one' '-o one.hard' '-o one.soft' '-o folder/../one' '-o "$PWD
       expect_refusal "$picture $redirect one$name"
 
       draw "$picture $redirect other$name"
-      { [ "$code" = 0 ] && cmp -s expected.ppm "$saved" && has_report other; } ||
+      { [ "$code" = 0 ] && cmp -s expected.out "$saved" && has_report other; } ||
         wrong "$picture $redirect other$name"
     done
   done
@@ -59,12 +63,17 @@ done
 # A caller's temporary file often has no name left.
 make_file one
 code=0
-{ rm one; "$PROGRAM" day.csv || code=$?; } > one 2>&1
+{ rm one; "$PROGRAM" day.csv $option || code=$?; } > one 2>&1
 { [ "$code" = 2 ] && cmp -s refusal one.hard; } || wrong 'a file whose name was removed'
 
 test "$failures" = 0
 
 # A pipe can carry both.
-cat expected.txt expected.ppm > both
-"$PROGRAM" day.csv 2>&1 | cmp - both
-"$PROGRAM" day.csv -o /dev/stderr 2>&1 | cmp - both
+cat expected.txt expected.out > both
+"$PROGRAM" day.csv $option 2>&1 | cmp - both
+"$PROGRAM" day.csv $option -o /dev/stderr 2>&1 | cmp - both
+
+if [ -z "$option" ]; then
+  rmdir folder
+  sh "$0" --disputes
+fi

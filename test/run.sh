@@ -37,6 +37,10 @@ test "$code $(cat day.ppm)" = "2 $refusal"
 cmp default.ppm day.ppm
 cmp report log
 
+# The list can share a pipe with the report.
+{ cat report; echo 'No disputes.'; } > report_and_list
+"$PROGRAM" day.csv --disputes 2>&1 | cmp - report_and_list
+
 # On a real terminal, which util-linux's script provides, no name for it gets the picture.
 if script -qec true /dev/null < /dev/null > /dev/null 2>&1; then
   for name in /dev/stdout /dev/stderr /dev/tty; do
@@ -44,6 +48,12 @@ if script -qec true /dev/null < /dev/null > /dev/null 2>&1; then
     script -qec "'$PROGRAM' day.csv -o $name" /dev/null < /dev/null > screen || code=$?
     test "$code" = 2
     grep -q "can't be printed on a terminal" screen
+  done
+
+  # The list may go there, after the report.
+  for out in '' '-o /dev/stdout' '-o /dev/stderr' '-o /dev/tty'; do
+    script -qec "'$PROGRAM' day.csv --disputes $out" /dev/null < /dev/null > screen
+    tr -d '\r' < screen | cmp - report_and_list
   done
 fi
 
@@ -56,4 +66,14 @@ if [ -e /dev/full ]; then
   code=0
   "$PROGRAM" day.csv > /dev/full 2> report || code=$?
   test "$code" = 3
+
+  code=0
+  "$PROGRAM" day.csv --disputes -o unreported.txt 2> /dev/full || code=$?
+  test "$code" = 3
+  test ! -e unreported.txt
+
+  code=0
+  "$PROGRAM" day.csv --disputes > /dev/full 2> report || code=$?
+  test "$code" = 3
+  grep -q "^contention: can't write the list: " report
 fi
