@@ -1,7 +1,10 @@
 # Notes
 
 ## Open questions
-None.
+- **Should `-o` take every device for the list?** The runtime denies a device that package.stet
+  doesn't name. We name /dev/zero, /dev/full, serial lines and printers, and it allows terminals and
+  /dev/null by itself. Any other fails with exit 3, though a shell's `>` reaches it. Naming all of
+  /dev hides where the streams lead, which breaks rule 7, so the alternative is `may edit anything`.
 
 ## Rules that must always hold
 1. A pass covers exactly the seconds that it shares with a pixel's span, and across a row those add

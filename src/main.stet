@@ -1,5 +1,6 @@
 // The command: reads a day's passes, reports on them, and writes their picture or their disputes.
 import cli
+import file_changes
 import io
 import system
 import ./day { Columns }
@@ -29,10 +30,12 @@ Options is cli.Cli {
   row_height as "--row-height PIXELS"
 }
 
-// The picture or list has one way out, which is a call that `run` makes after the report.
-claim never uses files except [files.read, io.save_or_print]
+// The picture or list only goes out by the calls that `run` makes after the report.
+claim never uses files except [files.read, io.save_or_print, file_changes.create, io.File.add]
 claim never uses Stdout except [io.save_or_print, cli.read, cli.report]
 claim before io.save_or_print(_, _) { Stderr.write returned :done }
+claim before file_changes.create(_, _) { Stderr.write returned :done }
+claim before io.File.add(_, _) { file_changes.create returned _ }
 
 type Failure = invalid(Text) | cannot_start(Text) | write_failed(Text)
 
@@ -89,9 +92,16 @@ fn stat_stream(name: Path) -> io.Stat? {
 // device counts as one, apart from /dev/null.
 fn leads_to_terminal(out: Path?) -> Bool {
   path = out else return Terminal.is_terminal(:output)
-  name = path.display()
-  if name == "/dev/stdout" or name == "/dev/fd/1" { return Terminal.is_terminal(:output) }
-  if name == "/dev/null" { return false }
+  if is_stdout(path) { Terminal.is_terminal(:output) } else { is_device(path) }
+}
+
+fn is_stdout(path: Path) -> Bool {
+  path.display() == "/dev/stdout" or path.display() == "/dev/fd/1"
+}
+
+// Whether it's a character device, apart from standard output and /dev/null.
+fn is_device(path: Path) -> Bool {
+  if is_stdout(path) or path.display() == "/dev/null" { return false }
 
   // If the path can't be looked at, saving to it fails and says why.
   target = io.stat(path) catch _ { return false }
@@ -114,12 +124,27 @@ fn timelines_of(stations: [Station]) -> List<Timeline> {
   stations.map(station => Timeline.of(station.missions))
 }
 
+fn write_list(stations: [Station], out: Path?) {
+  // `save_or_print` takes a terminal, but fails on a device such as /dev/zero.
+  if out is some(path) and is_device(path) {
+    var device = file_changes.create(path, durable: false)
+    listing.write(stations, bytes => device.add(bytes))
+  } else {
+    io.save_or_print(out, add => listing.write(stations, add))
+  }
+}
+
 fn run(options: Options) {
   // No picture or list goes out unless the report has.
   claim before io.save_or_print(_, _) { Stderr.write returned :done }
 
   // However the passes arrive, the destination has been compared with their source.
   claim before io.save_or_print(_, _) { protect_input returned _ }
+
+  // Only a list is written in place, and only to a device.
+  claim before file_changes.create(path, _) {
+    options.disputes and protect_input returned _ and last is_device(path) returned true
+  }
 
   // The report isn't written to a regular file that the picture or list is going to.
   claim before Stderr.write(_) {
@@ -173,7 +198,7 @@ fn run(options: Options) {
       image = picture.draw(timelines, Columns { span: options.span }, options.row_height)
       io.save_or_print(options.out?.path(), add => image.write(add))
     }
-    :list => io.save_or_print(options.out?.path(), add => listing.write(stations, add))
+    :list => write_list(stations, options.out?.path())
   } catch e {
     fail Failure.write_failed("can't write the {product.name}: {e}")
   }

@@ -41,6 +41,13 @@ cmp report log
 { cat report; echo 'No disputes.'; } > report_and_list
 "$PROGRAM" day.csv --disputes 2>&1 | cmp - report_and_list
 
+# It can go to a device, by any name, though the picture can't.
+ln -s /dev/zero zero
+for name in /dev/null /dev/zero zero; do "$PROGRAM" day.csv --disputes -o "$name" 2> report; done
+code=0
+"$PROGRAM" day.csv -o /dev/zero 2> refused || code=$?
+test "$code" = 2
+
 # On a real terminal, which util-linux's script provides, no name for it gets the picture.
 if script -qec true /dev/null < /dev/null > /dev/null 2>&1; then
   for name in /dev/stdout /dev/stderr /dev/tty; do
@@ -51,7 +58,7 @@ if script -qec true /dev/null < /dev/null > /dev/null 2>&1; then
   done
 
   # The list may go there, after the report.
-  for out in '' '-o /dev/stdout' '-o /dev/stderr' '-o /dev/tty'; do
+  for out in '' '-o /dev/stdout' '-o /dev/stderr' '-o /dev/tty' '-o "$(tty)"'; do
     script -qec "'$PROGRAM' day.csv --disputes $out" /dev/null < /dev/null > screen
     tr -d '\r' < screen | cmp - report_and_list
   done
@@ -72,8 +79,10 @@ if [ -e /dev/full ]; then
   test "$code" = 3
   test ! -e unreported.txt
 
-  code=0
-  "$PROGRAM" day.csv --disputes > /dev/full 2> report || code=$?
-  test "$code" = 3
-  grep -q "^contention: can't write the list: " report
+  for out in '>' '-o'; do
+    code=0
+    eval "\"\$PROGRAM\" day.csv --disputes $out /dev/full" 2> report || code=$?
+    test "$code" = 3
+    grep -q "^contention: can't write the list: .*full" report
+  done
 fi
