@@ -124,11 +124,17 @@ test "a name with nothing to see is blank" with scenarios {
 fn expect_model(all_passes: [model.Pass], span: Int, row_height: Int) {
   rows = model.rows_of(all_passes, span)
   ruler = model.ruler_of(span)
+  report = model.report_of(all_passes)
   with_tool(() => {
+    expect run_command(
+      "--span {span} --row-height {row_height} --disputes",
+      input: model.csv_of(all_passes),
+    ) == CommandResult { stdout: model.list_of(all_passes), stderr: report }
+
     expect run_command(
       "--span {span} --row-height {row_height} -o day.ppm",
       input: model.csv_of(all_passes),
-    ) == CommandResult { stderr: model.report_of(all_passes) }
+    ) == CommandResult { stderr: report }
 
     file = read_file_bytes("day.ppm") else panic("no picture was saved")
     pixels = file.strip_prefix("P6\n{ruler.size / 3} {rows.size * row_height}\n255\n")
@@ -166,7 +172,7 @@ table ModelSpan | seconds: Int {
 // test/large.sh has the tallest row in the widest picture.
 type ModelHeight = Int where 1 <= it <= 25
 
-test "the picture and the report match a model that looks at every second" (
+test "the picture, the list and the report match a model that looks at every second" (
   first: model.Pass,
   others: List<model.Pass>,
   span: ModelSpan,

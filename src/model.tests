@@ -256,3 +256,69 @@ fn outside(passes: [Pass]) -> Text {
   noun = if count == 1 { "pass" } else { "passes" }
   "\nLeft out {count} {noun} wholly outside the day, which is [0, 86400).\n"
 }
+
+// An entry's outcome, and each mission's part in it, which is "" if it has none.
+data Verdict { outcome: Str, parts: [Str; 3] }
+
+fn verdict_at(asked: [List<Bool>], given: [List<Bool>], second: Int) -> Verdict? {
+  crafts = [0, 1, 2]
+  if crafts.count(craft => asked[craft][second] or given[craft][second]) < 2 { return none }
+
+  var parts: [Str; 3] = ["", "", ""]
+  for craft in crafts {
+    has_another = crafts.any(other => other != craft and given[other][second])
+    parts[craft] = match (asked[craft][second], given[craft][second], has_another) {
+      (true, true, false) => "won"
+      (true, false, true) => "lost"
+      (true, false, false) => "waiting"
+      (true, true, true) => "double-booked"
+      (false, true, _) => "taken"
+      (false, false, _) => ""
+    }
+  }
+
+  outcome = match crafts.filter(craft => given[craft][second]) {
+    [] => "open"
+    [only] => if asked[only][second] { "settled" } else { "misgranted" }
+    else => "double-booked"
+  }
+
+  Verdict { outcome, parts }
+}
+
+pub fn list_of(passes: [Pass]) -> Text {
+  var text = "", totals = Map<(Int, Text), Int>()
+  for site in Site.all {
+    asked = Craft.all.map(craft => marks(passes, site, craft, false))
+    given = Craft.all.map(craft => marks(passes, site, craft, true))
+    var start = 0, before: Verdict? = none
+    for second in 0..=86_400 {
+      now = if second < 86_400 { verdict_at(asked, given, second) } else { none }
+      if now == before { continue }
+      if before is some(verdict) {
+        text.add("{site_name(passes, site)} [{start}, {second}), from {clock(start)}, ")
+        text.add("{second - start} s: {verdict.outcome}\n")
+        for craft, part in verdict.parts {
+          if part == "" { continue }
+          text.add("  {craft_name(passes, Craft.all[craft])}: {part}\n")
+          totals.get_or_insert((craft, part), 0) += second - start
+        }
+      }
+
+      start = second
+      before = now
+    }
+  }
+
+  if text.is_empty() { return "No disputes.\n" }
+  text.add("\nBy mission:\n")
+  for at, craft in Craft.all {
+    if not totals.any((key, _) => key.0 == at) { continue }
+    sums = ["won", "lost", "waiting", "double-booked", "taken"].map(
+      part => "{totals.get((at, part)) else 0} s {part}"
+    )
+    text.add("  {craft_name(passes, craft)}: {sums.join(", ")}\n")
+  }
+
+  text
+}
