@@ -55,9 +55,10 @@ pub fn Timeline.of(missions: [Mission]) -> Timeline {
       depth(bookings, second) == missions[..at].count(mission => holds(mission, second))
     }
 
+    wanted = seconds_of(next.requests)
     booked = seconds_of(next.grants)
-    requests.extend(seconds_of(next.requests).stretches)
-    grants.extend(booked.without(unrequested(next)).stretches)
+    requests.extend(wanted.stretches)
+    grants.extend(booked.without(booked.without(wanted)).stretches)
     bookings.extend(booked.stretches)
   }
 
