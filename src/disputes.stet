@@ -1,8 +1,10 @@
 // Finds the stretches of a station's day that two or more missions requested or were granted.
+part proofs/disputes
+
 import ./day { Second, Stretch }
 import ./schedule { Mission }
 import ./seconds { Seconds }
-import ./timeline
+import ./timeline { holds, wants }
 
 pub table Outcome | label: Str {
   open            | "open"
@@ -26,6 +28,65 @@ pub data Party { mission: Size, part: Part }
 // A longest stretch in which the same missions have the same parts. They're in the station's order.
 pub data Dispute { stretch: Stretch, outcome: Outcome, parties: List<Party> }
 
+pub spec fn is_disputed(missions: [Mission], second: Int) -> Bool {
+  missions.count(mission => wants(mission, second) or holds(mission, second)) >= 2
+}
+
+spec fn outcome_at(missions: [Mission], second: Int) -> Outcome {
+  holders = missions.count(mission => holds(mission, second))
+  if holders == 0 { return :open }
+  if holders >= 2 { return :double_booked }
+  had_asked = any mission in missions { holds(mission, second) and wants(mission, second) }
+  if had_asked { :settled } else { :misgranted }
+}
+
+spec fn part_at(missions: [Mission], at: Int, second: Int) -> Part? {
+  mission = missions.get(at) else return none
+  other_holders = missions.count(each => holds(each, second)) - Int(holds(mission, second))
+  if not wants(mission, second) {
+    return if holds(mission, second) { :taken } else { none }
+  }
+
+  if holds(mission, second) {
+    return if other_holders == 0 { :won } else { :double_booked }
+  }
+
+  if other_holders == 0 { :waiting } else { :lost }
+}
+
+// The second is in dispute, with this outcome, and with just these missions in these parts.
+spec fn Dispute.is_true_at(self, missions: [Mission], second: Int) -> Bool {
+  opaque
+
+  is_disputed(missions, second)
+    and @outcome == outcome_at(missions, second)
+    and (every party in @parties { part_at(missions, party.mission, second) == party.part })
+    and (every at in 0..missions.size {
+      @parties.count(party => party.mission == at) == Int(part_at(missions, at, second) is not none)
+    })
+    and (every i in 1..@parties.size { @parties[i - 1].mission <= @parties[i].mission })
+    and @requests() == missions.count(mission => wants(mission, second))
+}
+
+// How many of its missions requested the time.
+spec fn Dispute.requests(self) -> Int { @parties.count(party => party.part is not :taken) }
+
+// Some mission's part isn't what it was a second earlier.
+spec fn parts_change(missions: [Mission], second: Int) -> Bool {
+  opaque
+
+  any at in 0..missions.size {
+    part_at(missions, at, second - 1) != part_at(missions, at, second)
+  }
+}
+
+// It's true of each of its seconds, and would be false if it were any longer.
+pub spec fn Dispute.is_entry(self, missions: [Mission]) -> Bool {
+  (every second in @stretch.start..@stretch.end { @is_true_at(missions, second) })
+    and parts_change(missions, @stretch.start)
+    and parts_change(missions, @stretch.end)
+}
+
 type Stance = only_requested | only_granted | both
 
 // A longest stretch in which a mission has one stance. A new stance always means a new part, so a
@@ -35,19 +96,44 @@ data Stake { mission: Size, stance: Stance, stretch: Stretch }
 // Goes through a station's day, a dispute at a time. Together they can be far larger than the
 // passes that they come from, so they aren't kept.
 pub type Sweep {
+  pub readonly missions: ProofOnly<List<Mission>>,
   stakes: List<Stake>,        // in order of start
   started: Size = 0,          // how many of them start before `now`
   running: List<Stake> = [],  // those that have the second before `now`
-  now: Second = 0,
+  pub readonly now: Second = 0,
 }
+  claim are_stakes_of(@stakes, @missions) and is_by_start(@stakes)
+  claim @started <= @stakes.size
+  claim every at, stake in @stakes { (at < @started) == (stake.stretch.start < @now) }
+  claim @running == running_at(@stakes, @now - 1)
+  claim @now == 0 or @now == day.length or has_edge(@stakes, @now)
 
 pub fn Sweep.new(missions: [Mission]) -> Sweep {
+  claim result.missions == missions and result.now == 0
+
   var stakes = List<Stake>()
-  for at, mission in missions { stakes.extend(stakes_of(mission, at)) }
-  Sweep { stakes: stakes.sorted_by(stake => stake.stretch.start) }
+  for at, mission in missions {
+    invariant are_stakes_of(stakes, missions[..at])
+
+    own = stakes_of(mission, at)
+    proof one_more_mission(stakes, own, missions, at)
+    stakes.extend(own)
+  }
+
+  spec unsorted = stakes
+  sorted = stakes.sorted_by(stake => stake.stretch.start)
+  proof order_is_free(unsorted, sorted, missions)
+  Sweep { missions: proof_only(missions), stakes: sorted }
 }
 
 fn stakes_of(mission: Mission, at: Size) -> List<Stake> {
+  claim every stake in result { stake.mission == at and stake.is_of(mission) }
+  claim every second: Int {
+    every stance: Stance {
+      count_with(result, stance, second) == Int(stance_at(mission, second) == stance)
+    }
+  }
+
   requested = timeline.seconds_of(mission.requests)
   granted = timeline.seconds_of(mission.grants)
   unrequested = granted.without(requested)
@@ -57,12 +143,48 @@ fn stakes_of(mission: Mission, at: Size) -> List<Stake> {
 }
 
 fn stakes_in(set: Seconds, mission: Size, stance: Stance) -> List<Stake> {
+  claim every stake in result {
+    stake.mission == mission
+      and stake.stance == stance
+      and (every second in stake.stretch.start..stake.stretch.end { set.has(second) })
+      and not set.has(stake.stretch.start - 1)
+      and not set.has(stake.stretch.end)
+  }
+
+  claim every second: Int {
+    every other: Stance {
+      count_with(result, other, second) == Int(other == stance and set.has(second))
+    }
+  }
+
   set.stretches.map(stretch => Stake { mission, stance, stretch })
 }
 
 pub fn Sweep.next(edit self) -> Dispute? {
+  claim @missions == old @missions
+  claim if result is some(dispute) {
+    dispute.is_entry(@missions)
+      and old @now <= dispute.stretch.start
+      and dispute.stretch.end == @now
+  } else {
+    @now == day.length
+  }
+
+  // It passes over no second that's in dispute.
+  claim every second in old @now..if result is some(dispute) {
+    dispute.stretch.start
+  } else {
+    day.length
+  } {
+    not is_disputed(@missions, second)
+  }
+
   while @now < day.length {
+    invariant @missions == old @missions and old @now <= @now
+    invariant every second in old @now..@now { not is_disputed(@missions, second) }
+
     stretch = @advance()
+    proof stakes_tell_the_truth(@stakes, @missions, @running, stretch)
     if @running.size >= 2 { return Dispute.of(stretch, @running) }
   }
 
@@ -72,20 +194,39 @@ pub fn Sweep.next(edit self) -> Dispute? {
 // Moves on to the next second at which a stake starts or ends, and returns the stretch up to it.
 fn Sweep.advance(edit self) -> Stretch {
   require @now < day.length
+  claim @missions == old @missions and @stakes == old @stakes
+  claim result.start == old @now and result.end == @now
+  claim runs_through(@stakes, @running, result)
 
   start = @now
+  proof after_retain(@stakes, @started, start)
   @running.retain(stake => stake.stretch.end > start)
   while @stakes.get(@started) is some(stake) and stake.stretch.start == start {
+    invariant @stakes == old @stakes and @missions == old @missions and @now == start
+    invariant old @started <= @started <= @stakes.size
+    invariant every done in @stakes[..@started] { done.stretch.start <= start }
+    invariant @running == running_at(@stakes[..@started], start)
+
     @running.push(stake)
     @started += 1
   }
 
   @now = if @stakes.get(@started) is some(stake) { stake.stretch.start } else { day.length }
-  for stake in @running { @now = min(@now, stake.stretch.end) }
+  if @running.min_by(stake => stake.stretch.end) is some(first) {
+    @now = min(@now, first.stretch.end)
+  }
+
+  proof none_start_or_end(@stakes, @started, start, @now)
   Stretch { start, end: @now }
 }
 
 fn Dispute.of(stretch: Stretch, stakes: [Stake]) -> Dispute {
+  claim every at: Int {
+    result.parties.count(party => party.mission == at) == stakes.count(stake => stake.mission == at)
+  }
+
+  claim result.requests() == stakes.count(stake => stake.stance is not :only_granted)
+
   grants = stakes.count(stake => stake.stance is not :only_requested)
   is_any_taken = stakes.any(stake => stake.stance is :only_granted)
   parties = stakes

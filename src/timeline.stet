@@ -9,8 +9,8 @@ spec fn is_during(passes: [Interval], second: Int) -> Bool {
   0 <= second < 86_400 and any pass in passes { pass.start <= second < pass.end }
 }
 
-spec fn wants(mission: Mission, second: Int) -> Bool { is_during(mission.requests, second) }
-spec fn holds(mission: Mission, second: Int) -> Bool { is_during(mission.grants, second) }
+pub spec fn wants(mission: Mission, second: Int) -> Bool { is_during(mission.requests, second) }
+pub spec fn holds(mission: Mission, second: Int) -> Bool { is_during(mission.grants, second) }
 
 // Granted and contested seconds are also requested, and a second can be both. A double-booked one
 // was granted to two or more missions, whether they requested it or not.
