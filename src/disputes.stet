@@ -3,8 +3,8 @@ part proofs/disputes
 
 import ./day { Second, Stretch }
 import ./schedule { Mission }
-import ./seconds { Seconds }
-import ./timeline { holds, wants }
+import ./seconds { Seconds, depth }
+import ./timeline { Timeline, holds, wants }
 
 pub table Outcome | label: Str {
   open            | "open"
@@ -85,6 +85,63 @@ pub spec fn Dispute.is_entry(self, missions: [Mission]) -> Bool {
   (every second in @stretch.start..@stretch.end { @is_true_at(missions, second) })
     and parts_change(missions, @stretch.start)
     and parts_change(missions, @stretch.end)
+}
+
+// These are the entries for the seconds before `until`. They're in order, each second in dispute is
+// in just one, and no other second is in any.
+pub spec fn are_entries(entries: [Dispute], missions: [Mission], until: Int) -> Bool {
+  opaque
+
+  (every entry in entries { entry.is_entry(missions) and entry.stretch.end <= until })
+    and (every i in 1..entries.size { entries[i - 1].stretch.end <= entries[i].stretch.start })
+    and every second in 0..until {
+      entries.count(entry => entry.stretch.has(second)) == Int(is_disputed(missions, second))
+    }
+}
+
+// The list never disagrees with the report about a station's contested or double-booked time.
+pub proof fn entries_match_the_report(entries: [Dispute], missions: [Mission]) {
+  require are_entries(entries, missions, 86_400)
+  claim entries.filter(entry => entry.requests() >= 2).sum(entry => entry.stretch.length())
+    == Timeline.of(missions).contested.size()
+  claim entries
+      .filter(entry => entry.outcome is :double_booked)
+      .sum(entry => entry.stretch.length())
+    == Timeline.of(missions).double_booked.size()
+
+  contested = entries.filter(entry => entry.requests() >= 2).map(entry => entry.stretch)
+  double_booked =
+    entries.filter(entry => entry.outcome is :double_booked).map(entry => entry.stretch)
+  prove every second in 0..86_400 {
+    depth(contested, second) == Int(missions.count(mission => wants(mission, second)) >= 2)
+      and depth(double_booked, second)
+        == Int(missions.count(mission => holds(mission, second)) >= 2)
+  } by {
+    second_is_counted_once(entries, missions, second)
+  }
+
+  seconds.lengths_add_up(contested, Timeline.of(missions).contested)
+  seconds.lengths_add_up(double_booked, Timeline.of(missions).double_booked)
+}
+
+// No mission is told that it won time that it can't use, or that it lost time that it holds.
+pub proof fn a_winner_has_the_antenna(
+  dispute: Dispute,
+  missions: [Mission],
+  party: Party,
+  second: Int,
+) {
+  require dispute.is_entry(missions), dispute.parties.has(party), dispute.stretch.has(second)
+  claim if party.part is :won {
+    every at, mission in missions { holds(mission, second) == (at == party.mission) }
+  }
+
+  claim if party.part is :lost | :waiting { not holds(missions[party.mission], second) }
+
+  prove dispute.is_true_at(missions, second)
+  prove part_at(missions, party.mission, second) == party.part
+
+  two_hold(missions, party.mission, second)
 }
 
 type Stance = only_requested | only_granted | both

@@ -1,22 +1,59 @@
 // Writes the list of disputes: who was in each, and then every mission's totals.
 import printf { replace_control_chars }
-import ./disputes { Dispute, Part, Sweep }
+import ./disputes { Dispute, Part, Party, Sweep, are_entries }
 import ./names
 import ./report
-import ./schedule { Mission, Station }
+import ./schedule { Station }
 
 // Each entry goes out as soon as it's found, so a huge list takes no more memory than a short one.
 pub fn write<E>(stations: [Station], add: fn([u8]) fails E) {
+  // Every station has its turn, in order, and then come the totals of all their entries.
+  claim before write_station(station, _, _) { stations.get(write_station.calls.size) == station }
+  claim before Totals.text(totals) {
+    write_station.calls.size == stations.size and totals.counted.size == entry.calls.size
+  }
+
+  claim if succeeds { Totals.text returned _ }
+
   var totals = Totals {}
-  for station in stations {
-    var sweep = Sweep.new(station.missions)
-    while sweep.next() is some(dispute) {
-      add(entry(station, dispute))
-      totals.add(station.missions, dispute)
-    }
+  for at, station in stations {
+    invariant write_station.calls.size == at and totals.counted.size == entry.calls.size
+
+    write_station(station, edit totals, add)
   }
 
   add(totals.text())
+}
+
+fn write_station<E>(station: Station, edit totals: Totals, add: fn([u8]) fails E) {
+  claim if succeeds { are_entries(found(), station.missions, 86_400) }
+
+  // Each of those is shown once, under this station, and is counted once in the totals.
+  claim before entry(shown, dispute) {
+    shown == station and found().size == entry.calls.size + 1 and found().last() == dispute
+  }
+
+  claim if succeeds {
+    entry.calls.size == found().size and totals.counted == old totals.counted + found_at(station)
+  }
+
+  var sweep = Sweep.new(station.missions)
+  while sweep.next() is some(dispute) {
+    invariant sweep.missions == station.missions
+    invariant are_entries(found(), station.missions, sweep.now)
+    invariant entry.calls.size == found().size
+    invariant totals.counted == old totals.counted + found_at(station)
+
+    add(entry(station, dispute))
+    totals.add(station, dispute)
+  }
+}
+
+// The disputes that the call has found so far, in order.
+spec fn found() -> [Dispute] { Sweep.next.calls.filter_map(call => call.result else none) }
+
+spec fn found_at(station: Station) -> [Counted] {
+  found().map(dispute => Counted { station, dispute })
 }
 
 fn entry(station: Station, dispute: Dispute) -> Text {
@@ -32,13 +69,52 @@ fn entry(station: Station, dispute: Dispute) -> Text {
 }
 
 // The seconds that each mission has spent in each part, at all stations.
-type Totals { by_mission: Map<Text, [Int; 5]> = Map() }
+type Totals {
+  by_mission: Map<Text, [Int; 5]> = Map(),
+  counted: ProofOnly<List<Counted>> = proof_only([]),
+}
+  claim every name: Text {
+    every part: Part {
+      total_in(@by_mission, name, part) == @counted.sum(each => each.seconds_in(name, part))
+    }
+  }
 
-fn Totals.add(edit self, missions: [Mission], dispute: Dispute) {
-  for party in dispute.parties {
-    edit seconds = @by_mission.get_or_insert(missions[party.mission].name, [0; 5])
+spec fn total_in(by_mission: Map<Text, [Int; 5]>, name: Text, part: Part) -> Int {
+  if by_mission.get(name) is some(seconds) { seconds[Int(part)] } else { 0 }
+}
+
+data Counted { station: Station, dispute: Dispute }
+
+spec fn Counted.is_named(self, party: Party, name: Text) -> Bool {
+  @station.missions.get(party.mission) is some(mission) and mission.name == name
+}
+
+spec fn Counted.seconds_in(self, name: Text, part: Part) -> Int {
+  @dispute.parties.sum(party => if @is_named(party, name) and party.part == part {
+    @dispute.stretch.length()
+  } else {
+    0
+  })
+}
+
+fn Totals.add(edit self, station: Station, dispute: Dispute) {
+  claim @counted == old @counted + [Counted { station, dispute }]
+
+  for at, party in dispute.parties {
+    invariant @counted == old @counted
+    invariant every name: Text {
+      every part: Part {
+        so_far = Counted { station, dispute: Dispute { ..dispute, parties: dispute.parties[..at] } }
+        total_in(@by_mission, name, part)
+          == total_in(old @by_mission, name, part) + so_far.seconds_in(name, part)
+      }
+    }
+
+    edit seconds = @by_mission.get_or_insert(station.missions[party.mission].name, [0; 5])
     seconds[Int(party.part)] += dispute.stretch.length()
   }
+
+  @counted = proof_only(@counted + [Counted { station, dispute }])
 }
 
 fn Totals.text(self) -> Text {

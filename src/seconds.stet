@@ -41,6 +41,14 @@ pub proof fn overlaps_add_up(set: Seconds, window: Stretch) {
   prove every second: Int { depth(set.stretches, second) == Int(set.has(second)) }
 }
 
+// Stretches that have each second of a set once, and no others, are as long as the set is.
+pub proof fn lengths_add_up(stretches: [Stretch], set: Seconds) {
+  require every second in 0..86_400 { depth(stretches, second) == Int(set.has(second)) }
+  claim stretches.sum(stretch => stretch.length()) == set.size()
+
+  depths_add_up(stretches, Stretch { start: 0, end: day.length })
+}
+
 proof fn depths_add_up(stretches: [Stretch], window: Stretch) {
   claim stretches.sum(stretch => stretch.overlap(window))
     == range_list(window.start, window.end).sum(second => depth(stretches, second))

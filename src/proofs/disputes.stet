@@ -201,3 +201,29 @@ proof fn none_start_or_end(stakes: [Stake], started: Int, start: Int, end: Int) 
     running_at(stakes, second) == running_at(stakes[..started], start)
   }
 }
+
+proof fn second_is_counted_once(entries: [Dispute], missions: [Mission], second: Int) {
+  require are_entries(entries, missions, 86_400), 0 <= second < 86_400
+  claim entries.count(entry => entry.requests() >= 2 and entry.stretch.has(second))
+    == Int(missions.count(mission => wants(mission, second)) >= 2)
+  claim entries.count(entry => entry.outcome is :double_booked and entry.stretch.has(second))
+    == Int(missions.count(mission => holds(mission, second)) >= 2)
+
+  prove every entry in entries {
+    if entry.stretch.has(second) { entry.is_true_at(missions, second) }
+  }
+
+  prove missions.count(mission => wants(mission, second))
+    <= missions.count(mission => wants(mission, second) or holds(mission, second))
+  prove missions.count(mission => holds(mission, second))
+    <= missions.count(mission => wants(mission, second) or holds(mission, second))
+}
+
+proof fn two_hold(missions: [Mission], one: Int, second: Int) {
+  require 0 <= one < missions.size
+  claim every other, mission in missions {
+    if other != one and holds(mission, second) and holds(missions[one], second) {
+      missions.count(each => holds(each, second)) >= 2
+    }
+  }
+}
