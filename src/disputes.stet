@@ -144,6 +144,14 @@ pub proof fn a_winner_has_the_antenna(
   two_hold(missions, party.mission, second)
 }
 
+// An entry gives no mission two parts.
+pub proof fn is_named_once(dispute: Dispute, missions: [Mission], at: Int) {
+  require dispute.is_entry(missions)
+  claim dispute.parties.count(party => party.mission == at) <= 1
+
+  prove dispute.is_true_at(missions, dispute.stretch.start)
+}
+
 type Stance = only_requested | only_granted | both
 
 // A longest stretch in which a mission has one stance. A new stance always means a new part, so a

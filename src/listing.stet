@@ -1,9 +1,11 @@
 // Writes the list of disputes: who was in each, and then every mission's totals.
+part proofs/listing
+
 import printf { replace_control_chars }
 import ./disputes { Dispute, Part, Party, Sweep, are_entries }
 import ./names
 import ./report
-import ./schedule { Station }
+import ./schedule { Station, has_no_repeat }
 
 // Each entry goes out as soon as it's found, so a huge list takes no more memory than a short one.
 pub fn write<E>(stations: [Station], add: fn([u8]) fails E) {
@@ -78,26 +80,16 @@ type Totals {
       total_in(@by_mission, name, part) == @counted.sum(each => each.seconds_in(name, part))
     }
   }
-
-spec fn total_in(by_mission: Map<Text, [Int; 5]>, name: Text, part: Part) -> Int {
-  if by_mission.get(name) is some(seconds) { seconds[Int(part)] } else { 0 }
-}
-
-data Counted { station: Station, dispute: Dispute }
-
-spec fn Counted.is_named(self, party: Party, name: Text) -> Bool {
-  @station.missions.get(party.mission) is some(mission) and mission.name == name
-}
-
-spec fn Counted.seconds_in(self, name: Text, part: Part) -> Int {
-  @dispute.parties.sum(party => if @is_named(party, name) and party.part == part {
-    @dispute.stretch.length()
-  } else {
-    0
-  })
-}
+  // A mission's five totals add up to the length of the entries that name it. `schedule.read`
+  // claims that no station has a mission twice.
+  claim if every each in @counted { has_no_repeat(each.station.missions) } {
+    every name: Text {
+      all_five(@by_mission, name) == @counted.sum(each => each.length_for(name))
+    }
+  }
 
 fn Totals.add(edit self, station: Station, dispute: Dispute) {
+  proved require dispute.is_entry(station.missions)
   claim @counted == old @counted + [Counted { station, dispute }]
 
   for at, party in dispute.parties {
@@ -115,6 +107,14 @@ fn Totals.add(edit self, station: Station, dispute: Dispute) {
   }
 
   @counted = proof_only(@counted + [Counted { station, dispute }])
+  prove every name: Text {
+    if has_no_repeat(station.missions) {
+      all_five(@by_mission, name)
+        == all_five(old @by_mission, name) + Counted { station, dispute }.length_for(name)
+    }
+  } by {
+    if has_no_repeat(station.missions) { has_one_part(Counted { station, dispute }, name) }
+  }
 }
 
 fn Totals.text(self) -> Text {

@@ -55,7 +55,7 @@ spec fn has_one_entry_each(stations: [Station]) -> Bool {
   }) and every station in stations { has_no_repeat(station.missions) }
 }
 
-spec fn has_no_repeat(missions: [Mission]) -> Bool {
+pub spec fn has_no_repeat(missions: [Mission]) -> Bool {
   every j in 0..missions.size {
     every i in 0..j { key_of(missions[i].name) != key_of(missions[j].name) }
   }
