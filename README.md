@@ -1,7 +1,7 @@
 # Station Contention Picture
 
 Draws a day of satellite downlink passes as a PPM timeline, so that a glance shows where two
-missions wanted the same ground-station antenna.
+missions wanted the same ground-station antenna. It can also list who they were, and who got it.
 
 ## Running it
 
@@ -21,7 +21,11 @@ That saves a picture of 1440 by 160 pixels, and prints a report on standard erro
         Troll [9610, 9700), from 02:40:10
 
 The totals are of the antenna's time, so overlapping passes count once. Granted and contested time
-are parts of the requested time, and a second can be both.
+are parts of the requested time, and a second can be both. If any second was granted to two or more
+missions, requested or not, the report goes on to give those stations' totals:
+
+    Granted to two or more missions at once:
+      Troll: 300 s
 
 With no file it reads standard input, and with no `-o` it writes to standard output. It exits with 1
 for bad input, 2 for a bad option or a file that can't be read, and 3 if it can't write. If the
@@ -71,6 +75,47 @@ light.
 The bottom tenth of each row is a gray ruler of hours, on which those that start at 00, 06, 12 and
 18 are lighter. A row of under 10 pixels has no ruler.
 
+## The list of disputes
+
+    tmp/main sample/day.csv --disputes
+
+That writes a list in place of the picture, after the same report. Here's part of it:
+
+    Troll [9400, 9610), from 02:36:40, 210 s: settled
+      Aqua: won
+      Sentinel-2: lost
+    Troll [9610, 9700), from 02:40:10, 90 s: misgranted
+      Aqua: taken
+      Sentinel-2: lost
+
+    By mission:
+      Aqua: 210 s won, 1110 s lost, 0 s waiting, 0 s double-booked, 90 s taken
+
+A second is in dispute at a station when two or more missions each requested it or were granted it
+there. An entry is a longest unbroken stretch in which the same missions have the same parts.
+Entries are in the order of the picture's rows and then by start, and missions in order of name. A
+mission's totals cover all stations. With no entries, the list is `No disputes.`
+
+| Outcome | The time was granted to |
+|-|-|
+| `open` | nobody |
+| `settled` | one mission, which had requested it |
+| `misgranted` | one mission, which hadn't |
+| `double-booked` | two or more, requested or not |
+
+| Part | The mission |
+|-|-|
+| `won` | requested it, and was alone granted it |
+| `lost` | requested it, and only others were granted it |
+| `waiting` | requested it, and nobody was granted it |
+| `double-booked` | requested it, and both it and another were granted it |
+| `taken` | was granted it without requesting it |
+
+The list goes where the picture would, with the same safeguards and exit codes, and disputes are no
+error. It may also go to a terminal or another device. `-o` is limited to terminals, /dev/null and
+the devices in package.stet, so use the shell's `>` for any other. `--span` and `--row-height` are
+checked, but don't change the list.
+
 ## What's proved, and what's tested
 
 Proved, for every input, of the calls that return. That the program doesn't panic or run out of
@@ -92,12 +137,20 @@ memory isn't proved.
   written to the end is its header and then those lines in order, as many and as wide as it says.
 - **The report.** Every stretch of unrequested time is in the text that goes to standard error, with
   its station, start and end, in its mission's section. Each stretch that's gathered for a mission
-  really is that mission's unrequested time. No picture is saved or printed until the report has
-  been written.
+  really is that mission's unrequested time. No picture or list is saved or printed until the report
+  has been written.
+- **The list.** Each station that was read is gone through once, in order. Every second in dispute
+  there is in exactly one entry, with its true outcome and parts, and no other second is in any.
+  Entries are in order of start, and none could be longer. A mission that won was the only one
+  granted the time, and one that lost or is waiting wasn't granted it.
+- **The list's sums.** At each station, the entries that two or more missions requested add up to
+  its contested seconds, and the double-booked ones to the seconds that two or more were granted.
+  Each of a mission's five totals is its time in that part, and together they're the length of the
+  entries that name it. Turning the entries and totals into text is only tested.
 
 The proofs stop at the following, which are only tested. A slow model that looks at every second
-checks the whole report and every line of the picture, on passes at round times and on busy days of
-ordinary ones, at spans from a second to a day and in rows of many heights.
+checks the whole report, the whole list and every line of the picture, on passes at round times and
+on busy days of ordinary ones, at spans from a second to a day and in rows of many heights.
 - Reading the whole input, splitting it into rows and cells, that good input is accepted, and which
   line a mistake is blamed on.
 - Which names count as the same, or as blank. Every character of Unicode is tried in a name, and
@@ -105,13 +158,16 @@ ordinary ones, at spans from a second to a day and in rows of many heights.
 - The order of the stations and missions, and which spelling is shown.
 - The four colors themselves, rounding a channel to an sRGB byte, and the ruler. A byte can't leave
   0 to 255.
-- The rest of the report's text: the table of rows, each mission's total, the clock times, the count
-  of passes outside the day, and that it lists nothing twice and nothing more. The function that
-  counts a row's seconds is proved, but not where its answers go in the table.
-- That the PPM's bytes, and no others, reach the file or standard output, that a saved picture is
-  whole or left as it was, and the exit codes.
+- The rest of the report's text: the table of rows, each mission's total, the clock times, the
+  double-booked stations, the count of passes outside the day, and that it lists nothing twice and
+  nothing more. The function that counts a row's seconds is proved, but not where its answers go.
+- The list's text. A script also adds up its entries for a million passes, and compares them with
+  the report's totals and the list's own.
+- That the PPM's or the list's bytes, and no others, reach the file or standard output, that a saved
+  file is whole or left as it was, and the exit codes.
 
-Checked on every run, and tested: the options' ranges, and that the picture isn't going to the input
-file, the report's file or a terminal.
+Checked on every run, and tested: the options' ranges, that neither picture nor list is going to the
+input file or the report's file, and that the picture isn't going to a terminal.
 
-A million passes at 200 stations take about a second.
+A million passes at 200 stations take about a second, or three with their list of 235 MB. A longer
+list takes longer, but no more memory.
