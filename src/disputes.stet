@@ -138,10 +138,7 @@ pub proof fn a_winner_has_the_antenna(
 
   claim if party.part is :lost | :waiting { not holds(missions[party.mission], second) }
 
-  prove dispute.is_true_at(missions, second)
   prove part_at(missions, party.mission, second) == party.part
-
-  two_hold(missions, party.mission, second)
 }
 
 // An entry gives no mission two parts.
@@ -178,6 +175,7 @@ pub fn Sweep.new(missions: [Mission]) -> Sweep {
 
   var stakes = List<Stake>()
   for at, mission in missions {
+    // The stakes so far are those of the missions so far.
     invariant are_stakes_of(stakes, missions[..at])
 
     own = stakes_of(mission, at)
@@ -267,9 +265,6 @@ fn Sweep.advance(edit self) -> Stretch {
   proof after_retain(@stakes, @started, start)
   @running.retain(stake => stake.stretch.end > start)
   while @stakes.get(@started) is some(stake) and stake.stretch.start == start {
-    invariant @stakes == old @stakes and @missions == old @missions and @now == start
-    invariant old @started <= @started <= @stakes.size
-    invariant every done in @stakes[..@started] { done.stretch.start <= start }
     invariant @running == running_at(@stakes[..@started], start)
 
     @running.push(stake)

@@ -18,11 +18,7 @@ pub fn write<E>(stations: [Station], add: fn([u8]) fails E) {
   claim if succeeds { Totals.text returned _ }
 
   var totals = Totals {}
-  for at, station in stations {
-    invariant write_station.calls.size == at and totals.counted.size == entry.calls.size
-
-    write_station(station, edit totals, add)
-  }
+  for station in stations { write_station(station, edit totals, add) }
 
   add(totals.text())
 }

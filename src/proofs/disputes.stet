@@ -109,6 +109,7 @@ proof fn stakes_tell_the_truth(
       roster_gives_parts(running, missions, stretch, second)
     }
 
+    // The same argument serves for both ends.
     parts_change_at_edge(stakes, missions, stretch.start)
     parts_change_at_edge(stakes, missions, stretch.end)
   }
@@ -175,12 +176,6 @@ proof fn roster_gives_parts(running: [Stake], missions: [Mission], stretch: Stre
 proof fn parts_change_at_edge(stakes: [Stake], missions: [Mission], second: Int) {
   require are_stakes_of(stakes, missions), has_edge(stakes, second)
   claim parts_change(missions, second)
-
-  prove every stake in stakes {
-    if stake.stretch.start == second or stake.stretch.end == second {
-      part_at(missions, stake.mission, second - 1) != part_at(missions, stake.mission, second)
-    }
-  }
 }
 
 proof fn after_retain(stakes: [Stake], started: Int, now: Int) {
@@ -217,13 +212,4 @@ proof fn second_is_counted_once(entries: [Dispute], missions: [Mission], second:
     <= missions.count(mission => wants(mission, second) or holds(mission, second))
   prove missions.count(mission => holds(mission, second))
     <= missions.count(mission => wants(mission, second) or holds(mission, second))
-}
-
-proof fn two_hold(missions: [Mission], one: Int, second: Int) {
-  require 0 <= one < missions.size
-  claim every other, mission in missions {
-    if other != one and holds(mission, second) and holds(missions[one], second) {
-      missions.count(each => holds(each, second)) >= 2
-    }
-  }
 }

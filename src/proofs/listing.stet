@@ -52,7 +52,5 @@ proof fn has_one_part(counted: Counted, name: Text) {
     prove every party in parties {
       counted.is_named(party, name) == (party.mission == first.mission)
     }
-
-    prove parties.count(party => counted.is_named(party, name)) == 1
   }
 }
