@@ -1,10 +1,10 @@
 # Notes
 
 ## Open questions
-- **Should `-o` take every device for the list?** The runtime denies a device that package.stet
-  doesn't name. We name /dev/zero, /dev/full, serial lines and printers, and it allows terminals and
-  /dev/null by itself. Any other fails with exit 3, though a shell's `>` reaches it. Naming all of
-  /dev hides where the streams lead, which breaks rule 7, so the alternative is `may edit anything`.
+- **May a run with `--report` say that it parted a file from its hard links?** A run that succeeds
+  should leave standard error empty. But if the report or `-o` replaces a file that has other hard
+  links, Stet's runtime prints one line there, which the program can't turn off. Avoiding it would
+  take a save of our own that doesn't keep the file's owner and permissions, so the line stays.
 
 ## Rules that must always hold
 1. A pass covers exactly the seconds that it shares with a pixel's span, and across a row those add
@@ -25,6 +25,8 @@
 9. At each station, the entries in which two or more missions requested the time add up to exactly
    its contested total, and the double-booked entries to its total in the report.
 10. A mission's five totals add up to the length of the entries that name it.
+11. The saved report is, byte for byte, what standard error would have had.
+12. No picture or list goes out unless the report has been written whole.
 
 ## Other rules
 - For Turkish's sake, i, ı, I and İ are all one letter in a name.
@@ -39,21 +41,34 @@
   So Évora comes after Zurich, and DSS-14 before DSS-5.
 - An input with no passes is refused, since viewers can't open a picture with no height. It's
   refused in the same words with `--disputes`.
-- The picture is never written to the input file, whether that's named or redirected. It can't tell
-  where a pipe's passes came from, and a shell's `>` empties the file before the command starts.
+- Neither the picture nor a saved report is ever written to the input file, whether that's named or
+  redirected. It can't tell where a pipe's passes came from, and a shell's `>` empties the file
+  before the command starts.
 - Where the picture and the report would go is checked before the input is read, so that refusal
-  comes before any about the passes. Its message goes to standard error, and so into the shared file.
+  comes before any about the passes. Its message goes to standard error, even if that's the shared
+  file.
+- Rule 7 covers `--report` too, even if the file doesn't exist yet, so `--report /dev/stdout` is
+  refused when the picture is printed to the same regular file. Where two names only turn out to be
+  one file once the report is saved, as on a disk that ignores case, the picture fails with 3.
+- With `--report`, standard error may share the picture's file, since the report isn't going there.
+  It may be REPORT too, but an error that comes after the save is then lost with the old file.
 - A run goes on when it can't see where a stream leads, as when the file's full path is over 4,096
   bytes long, since refusing would also stop runs that use two files. There `> day.ppm 2>&1` spoils
   the picture, with exit 0.
-- The report may be appended to the input, as by `2>> day.csv`, since a refusal would land there too.
+- Without `--report`, the report may be appended to the input, as by `2>> day.csv`, since a refusal
+  would land there too.
 - The picture is never printed on a terminal. An `-o` that names a character device other than
   /dev/null is refused, since it may be one.
 - The list may go to a terminal or another device. Every other rule here on where the picture goes,
   and when, holds for the list too.
+- `-o` needn't reach every device, and what the program may touch isn't widened for that. A device
+  that's out of its reach fails with 3.
 - Unrequested time isn't an error, so the exit code is still 0. Nor is it a contest, even where it
   overlaps another mission's time.
 - A pass that lies wholly outside the day is counted in the report, and its station still has a row.
-- The report is written first, and if that fails there's no picture.
-- A run that's interrupted while it saves leaves the old picture, and a hidden file beside it whose
-  name ends in `.saving~`.
+- The report is written first, and if that fails there's no picture. That exits with 3 even if the
+  cause is a reader who closed the pipe.
+- With `--report`, the report is saved whatever keeps the picture from being written. Without it, an
+  `-o` that can't be looked at fails before the input is read.
+- A run that's interrupted while it saves leaves the old picture or report, and a hidden file beside
+  it whose name ends in `.saving~`.
