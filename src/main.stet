@@ -18,6 +18,7 @@ import ./timeline { Timeline }
 data Options {
   file: cli.File?,
   out: cli.File?,  // save the picture or list here, in place of printing it
+  report: cli.File?,  // save the report here, in place of writing it on standard error
   disputes: Bool,  // list who wanted the antenna and who got it, in place of the picture
   span: day.Span = 60,  // the seconds in each pixel column
   row_height: picture.RowHeight = 40,  // the height of each station's row
@@ -26,13 +27,14 @@ data Options {
 Options is cli.Cli {
   file as "FILE",
   out as "-o --out PICTURE",
+  report as "--report REPORT",
   span as "--span SECONDS",
   row_height as "--row-height PIXELS"
 }
 
 // The picture or list only goes out by the calls that `run` makes after the report.
 claim never uses files except [files.read, io.save_or_print, file_changes.create, io.File.add]
-claim never uses Stdout except [io.save_or_print, cli.read, cli.report]
+claim never uses Stdout except [io.save_or_print, io.write_stdout, cli.read, cli.report]
 claim before io.save_or_print(_, _) { Stderr.write returned :done }
 claim before file_changes.create(_, _) { Stderr.write returned :done }
 claim before io.File.add(_, _) { file_changes.create returned _ }
@@ -44,23 +46,23 @@ type Product = picture | list
 
 fn read_input(file: Path?) -> List<u8> { io.reader_or_stdin(file).read_all() }
 
-// Fails if the product would go to the file that the passes come from. With no path, each is a
-// standard stream, which may have been redirected to a file.
-fn protect_input(file: Path?, out: Path?, product: Product) {
+// Fails if the output that messages call `name` would go to the file that the passes come from.
+// With no path, each is a standard stream, which may have been redirected to a file.
+fn protect_input(file: Path?, out: Path?, name: Str) {
   input = stat_input(file) catch e { fail Failure.cannot_start("{e}") }
-  output = stat_output(out, product)
+  output = stat_output(out, name)
 
   // A terminal or a socket is often both, and keeps nothing that could be lost.
   if input is some(source) and source.kind is not :char_device | :socket {
     if output is some(target) and source.is_same_file(target) {
-      fail Failure.cannot_start("the {product.name} would overwrite the input")
+      fail Failure.cannot_start("the {name} would overwrite the input")
     }
   }
 }
 
 // Fails if the product would go to the regular file that standard error was redirected to.
 fn protect_report(out: Path?, product: Product) {
-  if stat_output(out, product) is some(target) and target.kind is :file {
+  if stat_output(out, product.name) is some(target) and target.kind is :file {
     if stat_stderr() is some(log) and log.is_same_file(target) {
       fail Failure.cannot_start("the {product.name} and the report would go to the same file")
     }
@@ -74,11 +76,9 @@ fn stat_input(file: Path?) -> io.Stat? {
   if Stdin.stat_file() is :ok(stat) { stat } else { stat_stream("/dev/stdin") }
 }
 
-fn stat_output(out: Path?, product: Product) -> io.Stat? {
+fn stat_output(out: Path?, name: Str) -> io.Stat? {
   path = out else return stat_stream("/dev/stdout")
-  io.stat(path) catch e {
-    fail Failure.write_failed("can't write the {product.name}: {e}")
-  }
+  io.stat(path) catch e { fail Failure.write_failed("can't write the {name}: {e}") }
 }
 
 fn stat_stderr() -> io.Stat? { stat_stream("/dev/stderr") }
@@ -122,6 +122,19 @@ fn timelines_of(stations: [Station]) -> List<Timeline> {
   claim every at, station in stations { result[at] == Timeline.of(station.missions) }
 
   stations.map(station => Timeline.of(station.missions))
+}
+
+fn write_report(text: Str, report_file: Path?) {
+  if report_file is some(path) {
+    save_report(text, path) catch e { fail Failure.write_failed("can't write the report: {e}") }
+  } else if Stderr.write(text) is not :done {
+    fail Failure.write_failed("can't write the report")
+  }
+}
+
+fn save_report(text: Str, path: Path) {
+  // On a closed pipe `save_or_print` would end the run quietly, with no word of the lost picture.
+  if is_stdout(path) { io.write_stdout(text) } else { io.save_or_print(path, add => add(text)) }
 }
 
 fn write_list(stations: [Station], out: Path?) {
@@ -179,19 +192,19 @@ fn run(options: Options) {
     listing.write never called and if succeeds { ppm.Image.write returned _ }
   }
 
+  if options.report is some(saved) { protect_input(options.file?.path(), saved.path(), "report") }
+
   product: Product = if options.disputes { :list } else { :picture }
   if product is :picture and leads_to_terminal(options.out?.path()) {
     fail Failure.cannot_start("a picture can't be printed on a terminal, so use -o PICTURE")
   }
 
-  protect_input(options.file?.path(), options.out?.path(), product)
+  protect_input(options.file?.path(), options.out?.path(), product.name)
   protect_report(options.out?.path(), product)
   input = read_input(options.file?.path()) catch e { fail Failure.cannot_start("{e}") }
   stations = parse(input)
   timelines = timelines_of(stations)
-  if Stderr.write(report.text(stations, timelines)) is not :done {
-    fail Failure.write_failed("can't write the report")
-  }
+  write_report(report.text(stations, timelines), options.report?.path())
 
   match product {
     :picture => {

@@ -1,6 +1,7 @@
 #!/bin/sh
-# However the built program, $PROGRAM, is given a file of passes, and however the picture or list
-# is sent to that same file, it refuses and leaves the file as it was. It runs in an empty folder.
+# However the built program, $PROGRAM, is given a file of passes, and however the picture, the
+# list or the report is sent to that same file, it refuses and leaves the file as it was. It runs in
+# an empty folder.
 set -eu
 
 # The first line is blank, so that a script can read it and leave the passes.
@@ -40,7 +41,12 @@ for way_in in named linked redirected redirected_and_named open_for_writing part
     expect_refusal list "$way_in --disputes $way_out"
   done
 
-  # Any other file gets the picture or the list.
+  for way_out in day.csv hard.csv soft.csv '/dev/stdout >> day.csv' '/dev/fd/3 3>> day.csv'; do
+    expect_refusal report "$way_in -o unwritten --report $way_out"
+    test ! -e unwritten
+  done
+
+  # Any other file gets the picture, the list or the report.
   "$way_in" -o saved.ppm 2> report
   "$way_in" > printed.ppm 2> report
   cmp expected.ppm saved.ppm
@@ -49,6 +55,8 @@ for way_in in named linked redirected redirected_and_named open_for_writing part
   "$way_in" --disputes > printed.txt 2> report
   cmp expected.txt saved.txt
   cmp expected.txt printed.txt
+  "$way_in" -o /dev/null --report saved.txt
+  cmp report saved.txt
 done
 
 test "$failures" = 0
