@@ -1,6 +1,7 @@
 // The command: reads a day's passes, reports on them, and writes their picture or their disputes.
 import cli
 import file_changes
+import file_details
 import io
 import system
 import ./day { Columns }
@@ -60,12 +61,28 @@ fn protect_input(file: Path?, out: Path?, name: Str) {
   }
 }
 
-// Fails if the product would go to the regular file that standard error was redirected to.
-fn protect_report(out: Path?, product: Product) {
-  if stat_output(out, product.name) is some(target) and target.kind is :file {
-    if stat_stderr() is some(log) and log.is_same_file(target) {
-      fail Failure.cannot_start("the {product.name} and the report would go to the same file")
-    }
+// Fails if the product would go to the same regular file as the report. With no path for the
+// report, that's the file that standard error was redirected to.
+fn protect_report(out: Path?, report_file: Path?, product: Product) {
+  is_shared = if stat_output(out, product.name) is some(target) {
+    target.kind is :file and stat_report(report_file) is some(log) and log.is_same_file(target)
+  } else {
+    out is some(first) and report_file is some(second) and is_same_place(first, second)
+  }
+
+  if is_shared {
+    fail Failure.cannot_start("the {product.name} and the report would go to the same file")
+  }
+}
+
+// Whether saves to these paths would make one file, which needn't exist yet. If a path can't be
+// followed, saving to it fails and says why.
+fn is_same_place(first: Path, second: Path) -> Bool {
+  {
+    (a, b) = (file_details.resolve_link(first), file_details.resolve_link(second))
+    io.is_within(a, b) and io.is_within(b, a)
+  } catch _ {
+    false
   }
 }
 
@@ -81,7 +98,9 @@ fn stat_output(out: Path?, name: Str) -> io.Stat? {
   io.stat(path) catch e { fail Failure.write_failed("can't write the {name}: {e}") }
 }
 
-fn stat_stderr() -> io.Stat? { stat_stream("/dev/stderr") }
+fn stat_report(report_file: Path?) -> io.Stat? {
+  if report_file is none { stat_stream("/dev/stderr") } else { stat_output(report_file, "report") }
+}
 
 // A stream works even where its name can't be looked at, so that doesn't stop the run.
 fn stat_stream(name: Path) -> io.Stat? {
@@ -163,7 +182,7 @@ fn run(options: Options) {
   claim before Stderr.write(_) {
     last stat_output(options.out?.path(), _) returned output
       and if output is some(target) and target.kind is :file {
-        last stat_stderr returned errors and not (errors is some(log) and log.is_same_file(target))
+        last stat_report returned errors and not (errors is some(log) and log.is_same_file(target))
       }
   }
 
@@ -200,11 +219,18 @@ fn run(options: Options) {
   }
 
   protect_input(options.file?.path(), options.out?.path(), product.name)
-  protect_report(options.out?.path(), product)
+  protect_report(options.out?.path(), options.report?.path(), product)
   input = read_input(options.file?.path()) catch e { fail Failure.cannot_start("{e}") }
   stations = parse(input)
   timelines = timelines_of(stations)
   write_report(report.text(stations, timelines), options.report?.path())
+
+  // Two names may only now turn out to be one file, as on a disk that ignores case.
+  if options.report is not none {
+    protect_report(options.out?.path(), options.report?.path(), product) catch :cannot_start(why) {
+      fail Failure.write_failed("can't write the {product.name}: {why}")
+    }
+  }
 
   match product {
     :picture => {

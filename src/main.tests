@@ -446,6 +446,26 @@ test "the report can't overwrite the input" with scenarios {
   })
 }
 
+test "the report can't share a file with the picture or list, even a new one" with scenarios {
+  with_tool(() => {
+    if each(false, true) { write_file("day.out", old_report) }
+    before = read_file("day.out")
+    (option, product) = each(("", "picture"), ("--disputes", "list"))
+    expect run_command("day.csv {option} -o day.out --report {each("day.out", "./day.out")}")
+      == refusal(2, "the {product} and the report would go to the same file")
+    expect read_file("day.out") == before
+  })
+}
+
+test "on a disk that ignores case, the picture doesn't replace the new report" with scenarios {
+  with_tool(() => {
+    main_host().edit_disk(disk => { disk.ignores_case = true })
+    expect run_command("day.csv -o day.out --report DAY.OUT")
+      == refusal(3, "can't write the picture: the picture and the report would go to the same file")
+    expect read_file("DAY.OUT") == run_command("day.csv --disputes").stderr
+  })
+}
+
 // Returns a path that can't be saved to. The test runs once for each kind of obstacle.
 fn each_blocked_path() -> Text {
   main_host().edit_disk(disk => {

@@ -53,10 +53,39 @@ for picture in '-o one' '-o one.hard' '-o one.soft' '-o folder/../one' '-o "$PWD
         wrong "$picture $redirect other$name"
     done
   done
+
+  for name in '' .hard .soft; do
+    draw "$picture --report one$name 2> errors"
+    { [ "$code" = 2 ] && cmp -s refusal errors && [ ! -s one ]; } ||
+      wrong "$picture --report one$name"
+
+    draw "$picture --report other$name 2> errors"
+    { [ "$code" = 0 ] && cmp -s expected.out "$saved" && has_report "other$name"; } ||
+      wrong "$picture --report other$name"
+  done
 done
 
+# A file that doesn't exist yet has many names too, and isn't created.
+ln -sf new new.soft
+ln -sf ../new.soft folder/up
+ln -sfn . here
+for first in new ./new folder/../new '"$PWD/new"' here/new new.soft folder/up; do
+  for second in new new.soft; do
+    for both in "-o $first --report $second" "-o $second --report $first"; do
+      expect_refusal "$both 2> one"
+      [ ! -e new ] || wrong "$both made the file"
+    done
+  done
+done
+
+# Once the report goes elsewhere, standard error may share the picture's file.
+rm -f elsewhere
+draw '--report elsewhere > one 2>&1'
+{ [ "$code" = 0 ] && cmp -s expected.out one && has_report elsewhere; } || wrong '--report elsewhere'
+
 for both in '> one 2>&1' '2> one >&2' '-o one > one 2>&1' '-o /dev/stderr 2> one' \
-  '-o /dev/fd/2 2> one' '-o /dev/fd/3 2> one 3>&2'; do
+  '-o /dev/fd/2 2> one' '-o /dev/fd/3 2> one 3>&2' '--report /dev/stdout > one 2>&1' \
+  '--report /dev/stderr -o one 2> one'; do
   expect_refusal "$both"
 done
 
@@ -74,6 +103,6 @@ cat expected.txt expected.out > both
 "$PROGRAM" day.csv $option -o /dev/stderr 2>&1 | cmp - both
 
 if [ -z "$option" ]; then
-  rmdir folder
+  rm -r folder
   sh "$0" --disputes
 fi
