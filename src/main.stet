@@ -47,6 +47,12 @@ type Product = picture | list
 
 fn read_input(file: Path?) -> List<u8> { io.reader_or_stdin(file).read_all() }
 
+// Fails if the product would go to the input's file or the report's.
+fn protect_files(options: Options, product: Product) {
+  protect_input(options.file?.path(), options.out?.path(), product.name)
+  protect_report(options.out?.path(), options.report?.path(), product)
+}
+
 // Fails if the output that messages call `name` would go to the file that the passes come from.
 // With no path, each is a standard stream, which may have been redirected to a file.
 fn protect_input(file: Path?, out: Path?, name: Str) {
@@ -218,8 +224,11 @@ fn run(options: Options) {
     fail Failure.cannot_start("a picture can't be printed on a terminal, so use -o PICTURE")
   }
 
-  protect_input(options.file?.path(), options.out?.path(), product.name)
-  protect_report(options.out?.path(), options.report?.path(), product)
+  // With --report, an -o that can't be looked at fails below, once the report has been saved.
+  protect_files(options, product) catch :write_failed(message) {
+    if options.report is none { fail Failure.write_failed(message) }
+  }
+
   input = read_input(options.file?.path()) catch e { fail Failure.cannot_start("{e}") }
   stations = parse(input)
   timelines = timelines_of(stations)
@@ -227,7 +236,7 @@ fn run(options: Options) {
 
   // Two names may only now turn out to be one file, as on a disk that ignores case.
   if options.report is not none {
-    protect_report(options.out?.path(), options.report?.path(), product) catch :cannot_start(why) {
+    protect_files(options, product) catch :cannot_start(why) {
       fail Failure.write_failed("can't write the {product.name}: {why}")
     }
   }

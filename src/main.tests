@@ -486,6 +486,17 @@ test "if the report can't be saved, no picture or list goes out" with scenarios 
   })
 }
 
+test "if only the picture or list fails, the new report stays" with scenarios {
+  with_tool(() => {
+    write_file("report.txt", old_report)
+    (option, product) = each(("", "picture"), ("--disputes", "list"))
+    result = run_command("day.csv {option} -o {each_blocked_path()} --report report.txt")
+    expect result.exit_code == 3
+    expect result.stderr.contains("contention: can't write the {product}: ")
+    expect read_file("report.txt") == run_command("day.csv --disputes").stderr
+  })
+}
+
 test "whatever fails, the report is saved whole or left as it was" with scenarios {
   with_tool(() => {
     if each(false, true) { write_file("report.txt", old_report) }
