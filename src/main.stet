@@ -33,11 +33,13 @@ Options is cli.Cli {
   row_height as "--row-height PIXELS"
 }
 
-// The picture or list only goes out by the calls that `run` makes after the report.
+// Apart from the report itself, output only goes out by `write_product`, after the report.
 claim never uses files except [files.read, io.save_or_print, file_changes.create, io.File.add]
 claim never uses Stdout except [io.save_or_print, io.write_stdout, cli.read, cli.report]
-claim before io.save_or_print(_, _) { Stderr.write returned :done }
-claim before file_changes.create(_, _) { Stderr.write returned :done }
+claim never uses io.write_stdout except [save_report, cli.read, cli.report]
+claim never uses io.save_or_print except [save_report, write_product]
+claim never uses file_changes.create except [write_product]
+claim before write_product { Stderr.write returned :done or save_report returned _ }
 claim before io.File.add(_, _) { file_changes.create returned _ }
 
 type Failure = invalid(Text) | cannot_start(Text) | write_failed(Text)
@@ -105,7 +107,8 @@ fn stat_output(out: Path?, name: Str) -> io.Stat? {
 }
 
 fn stat_report(report_file: Path?) -> io.Stat? {
-  if report_file is none { stat_stream("/dev/stderr") } else { stat_output(report_file, "report") }
+  path = report_file else return stat_stream("/dev/stderr")
+  io.stat(path) catch e { fail Failure.write_failed("can't write the report: {e}") }
 }
 
 // A stream works even where its name can't be looked at, so that doesn't stop the run.
@@ -158,6 +161,10 @@ fn write_report(text: Str, report_file: Path?) {
 }
 
 fn save_report(text: Str, path: Path) {
+  claim if succeeds {
+    io.write_stdout(text) returned _ or io.save_or_print(path, _) returned _
+  }
+
   // On a closed pipe `save_or_print` would end the run quietly, with no word of the lost picture.
   if is_stdout(path) { io.write_stdout(text) } else { io.save_or_print(path, add => add(text)) }
 }
@@ -172,16 +179,38 @@ fn write_list(stations: [Station], out: Path?) {
   }
 }
 
-fn run(options: Options) {
-  // No picture or list goes out unless the report has.
-  claim before io.save_or_print(_, _) { Stderr.write returned :done }
+fn write_product(stations: [Station], timelines: [Timeline], options: Options, product: Product) {
+  match product {
+    :picture => {
+      image = picture.draw(timelines, Columns { span: options.span }, options.row_height)
+      io.save_or_print(options.out?.path(), add => image.write(add))
+    }
+    :list => write_list(stations, options.out?.path())
+  }
+}
 
-  // However the passes arrive, the destination has been compared with their source.
-  claim before io.save_or_print(_, _) { protect_input returned _ }
+fn run(options: Options) {
+  // No picture or list goes out unless the report has, to the place that was asked for.
+  claim before write_product {
+    if options.report is some(saved) {
+      save_report(_, saved.path()) returned _
+    } else {
+      Stderr.write returned :done
+    }
+  }
+
+  // The report goes to just one of the two.
+  claim if options.report is none { save_report never called } else { Stderr.write never called }
+
+  // However the passes arrive, each destination has been compared with their source.
+  claim before io.save_or_print(out, _) { protect_input(options.file?.path(), out, _) returned _ }
+  claim before save_report(_, path) { protect_input(options.file?.path(), path, _) returned _ }
 
   // Only a list is written in place, and only to a device.
   claim before file_changes.create(path, _) {
-    options.disputes and protect_input returned _ and last is_device(path) returned true
+    options.disputes
+      and protect_input(options.file?.path(), path, _) returned _
+      and last is_device(path) returned true
   }
 
   // The report isn't written to a regular file that the picture or list is going to.
@@ -192,9 +221,29 @@ fn run(options: Options) {
       }
   }
 
+  // Nor does the picture or list go to the file that a saved report turned out to be in.
+  claim before write_product {
+    if options.report is some(saved) {
+      after save_report returned _ {
+        last stat_output(options.out?.path(), _) returned output
+          and if output is some(target) and target.kind is :file {
+            last stat_report(saved.path()) returned kept
+              and not (kept is some(log) and log.is_same_file(target))
+          }
+      }
+    }
+  }
+
   // What goes to standard error is the report on the stations that were read.
   claim before Stderr.write(written) {
     last schedule.read returned stations
+      and written == report.text(stations, timelines_of(stations))
+  }
+
+  // What's saved in its place is that same text, so nothing is saved until the input is accepted.
+  claim before save_report(written, _) {
+    parse returned _
+      and last schedule.read returned stations
       and written == report.text(stations, timelines_of(stations))
   }
 
@@ -241,13 +290,7 @@ fn run(options: Options) {
     }
   }
 
-  match product {
-    :picture => {
-      image = picture.draw(timelines, Columns { span: options.span }, options.row_height)
-      io.save_or_print(options.out?.path(), add => image.write(add))
-    }
-    :list => write_list(stations, options.out?.path())
-  } catch e {
+  write_product(stations, timelines, options, product) catch e {
     fail Failure.write_failed("can't write the {product.name}: {e}")
   }
 }
