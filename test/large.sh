@@ -68,6 +68,11 @@ awk '
     if (checked != 20 + 20 + 50) { print "checked", checked, "totals"; exit 1 }
   }' report list
 
+# Their report of 10 MB is the same when it's saved, or printed through a pipe.
+"$PROGRAM" short.csv --disputes --report saved | cmp - list
+cmp report saved
+"$PROGRAM" short.csv -o /dev/null --report /dev/stdout | cmp - report
+
 # 40,000 nested requests make a list of over a billion lines. The picture and the report don't wait
 # for it, and it starts to arrive at once.
 awk 'BEGIN {
