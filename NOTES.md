@@ -5,6 +5,7 @@
   should leave standard error empty. But if the report or `-o` replaces a file that has other hard
   links, Stet's runtime prints one line there, which the program can't turn off. Avoiding it would
   take a save of our own that doesn't keep the file's owner and permissions, so the line stays.
+  With `> day.ppm 2>&1` it lands in the picture.
 
 ## Rules that must always hold
 1. A pass covers exactly the seconds that it shares with a pixel's span, and across a row those add

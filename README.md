@@ -31,9 +31,26 @@ With no file it reads standard input, and with no `-o` it writes to standard out
 for bad input, 2 for a bad option or a file that can't be read, and 3 if it can't write. If the
 picture's reader closes the pipe, as `head` does, it stops with 141.
 
-It also exits with 2, and writes neither report nor picture, if standard error and the picture would
-go to the same regular file, as with `> day.ppm 2>&1`. They can share a pipe or /dev/null. It can't
-tell if the system won't show it where a stream leads, as for a file whose path is very long.
+It also exits with 2, and writes neither report nor picture, if the two would go to the same regular
+file, as with `> day.ppm 2>&1`. They can share a pipe or /dev/null. It can't tell if the system
+won't show it where a stream leads, as for a file whose path is very long.
+
+## Saving the report
+
+    tmp/main sample/day.csv -o day.ppm --report day.txt
+
+That saves the report in day.txt in place of writing it on standard error. It works for the picture
+and for `--disputes`, with or without `-o`.
+- The file is created or replaced. It's saved whole or left as it was, and a run that's refused for
+  its options or its input doesn't touch it.
+- Errors stay on standard error, and a run that succeeds writes nothing there. The one exception is
+  a notice from Stet's runtime when a file that's replaced has other hard links.
+- The report comes first. If it can't be saved, the run exits with 3 and writes no picture or list.
+  If only the picture or list fails, the new report stays.
+- The run exits with 2 if the report would overwrite the input, named or redirected, or would share
+  a regular file with the picture or list.
+- `--report /dev/stdout` prints the report, and /dev/null or a terminal takes it too. Any other
+  device, or a link to /dev/null, may fail with 3.
 
 ## The input
 
@@ -112,9 +129,9 @@ mission's totals cover all stations. With no entries, the list is `No disputes.`
 | `taken` | was granted it without requesting it |
 
 The list goes where the picture would, with the same safeguards and exit codes, and disputes are no
-error. It may also go to a terminal or another device. `-o` is limited to terminals, /dev/null and
-the devices in package.stet, so use the shell's `>` for any other. `--span` and `--row-height` are
-checked, but don't change the list.
+error. It may also go to a terminal or another device. `-o` is only sure to reach terminals,
+/dev/null and the devices in package.stet, so use the shell's `>` for any other. `--span` and
+`--row-height` are checked, but don't change the list.
 
 ## What's proved, and what's tested
 
@@ -137,8 +154,9 @@ memory isn't proved.
   written to the end is its header and then those lines in order, as many and as wide as it says.
 - **The report.** Every stretch of unrequested time is in the text that goes to standard error, with
   its station, start and end, in its mission's section. Each stretch that's gathered for a mission
-  really is that mission's unrequested time. No picture or list is saved or printed until the report
-  has been written.
+  really is that mission's unrequested time. With `--report`, that same text is handed to the save
+  in place of standard error, and only once the input has been accepted. No picture or list is saved
+  or printed until the report's write or save has succeeded.
 - **The list.** Each station that was read is gone through once, in order. Every second in dispute
   there is in exactly one entry, with its true outcome and parts, and no other second is in any.
   Entries are in order of start, and none could be longer. A mission that won was the only one
@@ -163,11 +181,13 @@ on busy days of ordinary ones, at spans from a second to a day and in rows of ma
   nothing more. The function that counts a row's seconds is proved, but not where its answers go.
 - The list's text. A script also adds up its entries for a million passes, and compares them with
   the report's totals and the list's own.
-- That the PPM's or the list's bytes, and no others, reach the file or standard output, that a saved
-  file is whole or left as it was, and the exit codes.
+- That the PPM's, the list's or the saved report's bytes, and no others, reach the file or standard
+  output, that a saved file is whole or left as it was, and the exit codes. Also that standard error
+  stays empty with `--report`.
 
 Checked on every run, and tested: the options' ranges, that neither picture nor list is going to the
-input file or the report's file, and that the picture isn't going to a terminal.
+input file or the report's file, that `--report` doesn't name the input, and that the picture isn't
+going to a terminal.
 
 A million passes at 200 stations take about a second, or three with their list of 235 MB. A longer
 list takes longer, but no more memory.
