@@ -135,59 +135,59 @@ error. It may also go to a terminal or another device. `-o` is only sure to reac
 
 ## What's proved, and what's tested
 
-Proved, for every input, of the calls that return. That the program doesn't panic or run out of
-memory isn't proved.
-- **Reading.** Every row that the CSV library hands over is filed under its own station, mission
-  and kind, or else the input is refused, and nothing else is filed. No station has two entries, no
-  mission has two at one station, and a mission has one spelling at all stations.
-- **Contests.** A second of the day is contested just when two of those rows request it at that
-  station for different missions, so passes that only share an endpoint never are.
+These rules are proved for every input, as long as the program doesn't crash or run out of memory.
+Two things that they rely on are only tested: which names count as the same, and that the output
+reaches its file or stream intact.
+- **Reading.** Unless the input is refused, every row that's read counts for its own station,
+  mission and kind, and no pass is made up. No station appears twice, nor a mission twice at one
+  station, and a mission has one spelling at all stations.
+- **Contests.** A second of the day is contested just when two different missions request it at that
+  station, so passes that only share an endpoint never are.
 - **Grants.** A second is granted just when some mission both requested it and was granted it there.
   A mission's unrequested time is exactly the rest of its grants within the day.
 - **Coverage.** Each second of the day is in exactly one column. A pass's coverage of a column is the
   number of seconds that they share, and across a row that adds up to its length clipped to the day.
-- **Pixels.** A pixel's tally holds exactly its requested, granted and contested seconds, each
-  counted in one color. In linear light, each of its channels is within a millionth of the mean of
-  its seconds' colors, and lies between black and a millionth over full brightness.
+- **Pixels.** Each of a pixel's seconds counts once, in its own color. In linear light, the pixel is
+  the mean of those colors, and lies between black and full brightness, both to within a millionth.
 - **The picture.** It's drawn from the stations that were read, at the size that was asked for, with
-  a column for each span. Above its ruler, each row has its own station's pixels. A PPM that's
-  written to the end is its header and then those lines in order, as many and as wide as it says.
-- **The report.** Every stretch of unrequested time is in the text that goes to standard error, with
-  its station, start and end, in its mission's section. Each stretch that's gathered for a mission
-  really is that mission's unrequested time. With `--report`, that same text is handed to the save
-  in place of standard error, and only once the input has been accepted. No picture or list is saved
-  or printed until the report's write or save has succeeded.
-- **The list.** Each station that was read is gone through once, in order. Every second in dispute
-  there is in exactly one entry, with its true outcome and parts, and no other second is in any.
+  a column for each span. Above its ruler, each row has its own station's pixels. The PPM's header
+  gives the picture's true width and height, and its lines follow in order.
+- **The report.** It lists every stretch of unrequested time under its mission, with its station,
+  start and end. That it lists nothing else is only tested.
+- **The report comes first.** No picture or list goes out until writing or saving the report has
+  ended without an error. `--report` saves nothing until the input has been accepted.
+- **The saved report.** The same report is worked out with `--report` as without. That REPORT then
+  holds all of it, byte for byte, is only tested.
+- **The list.** It covers each station once, in order. Every second in dispute at a station is in
+  exactly one entry, with its true outcome and parts, and no other second is in any.
   Entries are in order of start, and none could be longer. A mission that won was the only one
   granted the time, and one that lost or is waiting wasn't granted it.
 - **The list's sums.** At each station, the entries that two or more missions requested add up to
   its contested seconds, and the double-booked ones to the seconds that two or more were granted.
   Each of a mission's five totals is its time in that part, and together they're the length of the
-  entries that name it. Turning the entries and totals into text is only tested.
+  entries that name it.
 
-The proofs stop at the following, which are only tested. A slow model that looks at every second
-checks the whole report, the whole list and every line of the picture, on passes at round times and
-on busy days of ordinary ones, at spans from a second to a day and in rows of many heights.
+The following are only tested. A slow model that looks at every second checks the whole report, the
+whole list and every line of the picture, on passes at round times and on busy days of ordinary
+ones, at spans from a second to a day and in rows of many heights.
 - Reading the whole input, splitting it into rows and cells, that good input is accepted, and which
   line a mistake is blamed on.
-- Which names count as the same, or as blank. Every character of Unicode is tried in a name, and
-  names are pasted at random with invisible characters and other white space.
+- Which names count as the same, or as blank. Every character of Unicode is tried in a name, one at
+  a time, and names are pasted at random with invisible characters and other white space.
 - The order of the stations and missions, and which spelling is shown.
 - The four colors themselves, rounding a channel to an sRGB byte, and the ruler. A byte can't leave
   0 to 255.
 - The rest of the report's text: the table of rows, each mission's total, the clock times, the
-  double-booked stations, the count of passes outside the day, and that it lists nothing twice and
-  nothing more. The function that counts a row's seconds is proved, but not where its answers go.
-- The list's text. A script also adds up its entries for a million passes, and compares them with
-  the report's totals and the list's own.
-- That the PPM's, the list's or the saved report's bytes, and no others, reach the file or standard
-  output, that a saved file is whole or left as it was, and the exit codes. Also that standard error
-  stays empty with `--report`.
+  double-booked stations, the count of passes outside the day, and that it lists nothing twice.
+- Turning the list's entries and totals into text. A script also adds up its entries for a million
+  passes, and compares them with the report's totals and the list's own.
+- That each output goes where it was asked to, with nothing added, that a saved file is whole or
+  left as it was, that standard error stays empty with `--report`, and the exit codes.
 
 Checked on every run, and tested: the options' ranges, that neither picture nor list is going to the
 input file or the report's file, that `--report` doesn't name the input, and that the picture isn't
-going to a terminal.
+going to a terminal. The checks on files can't see where piped passes came from, so they won't stop
+`cat day.csv | tmp/main -o day.csv`. Nor do they cover a stream whose file the system won't show.
 
 A million passes at 200 stations take about a second, or three with their list of 235 MB. A longer
 list takes longer, but no more memory.
