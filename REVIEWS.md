@@ -65,3 +65,72 @@ and a `--dev` build, but never from the program that `stet build` makes. A relea
 - A million passes in four shapes, 20,000 stations and a name of 10 MB. None took over 5 s.
 
 Not tried: files and folders that the user may not touch, since the review ran as root.
+
+## 2027-01-07, second review, at d2989b6
+This looked where the review above didn't. Two more bugs were found. Both need an unusual setup, and
+neither gives a wrong number. The program wasn't changed, so the bugs above are still open.
+
+### Bugs, worst first
+**3. The run hangs if the report and the picture share a named pipe.**
+
+    mkfifo p
+    cat p > both &
+    tmp/main sample/day.csv --report p -o p
+
+- Right: the report and then the picture, 691,549 bytes, with exit 0. README.md says that they can
+  share a pipe, and that's what `-o p 2> p` gives. A refusal with 2 would at least say something.
+- Seen: `cat` ends with the report's 333 bytes alone. The program says nothing, writes no picture,
+  and was still waiting when it was killed after 60 s. Ten more runs of ten hung too.
+- With `--disputes` the sample day gets through. A day of 100,000 passes, with a report of 2.5 MB,
+  exits with 3 and `can't write the list: "p": it's closed`.
+
+**4. With `--report`, a run that succeeds isn't silent if REPORT's attributes can't be kept.** As a
+user with no privileges, let r be a file of mode 200 with an extended attribute such as `user.note`,
+or one of ordinary mode with a `security.note`:
+
+    tmp/main sample/day.csv --report r > day.ppm
+
+- Right: nothing on standard error, as in bug 2. The file has no other hard link.
+- Seen: exit 0, and `A saved file has fewer permissions or fewer attributes than it had before.
+  (said once)` on standard error. With `2>&1` that line comes before `P6` and spoils the picture.
+- The same line comes if the disk refuses to set the file's mode. That refusal was injected.
+
+Two more answers differ from what's written, but do no harm:
+- `--help > /dev/full` exits with 101, where README.md gives 3 for a run that can't write.
+- A header that ends `note, note` is accepted, though NOTES.md refuses a repeated name, even an extra
+  column's. A second `end` after a space is refused.
+
+### For the owner to decide
+Each of these was seen, and could hurt a user.
+- **Two ditto marks swallow a pass, and hide a contest.** This gives 0 s contested and `No disputes.`,
+  with exit 0 and no trace of Terra. It's valid CSV, in which Terra's line is part of Aqua's note.
+
+      station,mission,kind,start,end,note
+      Troll,Aqua,request,0,600,urgent
+      Troll,Aqua,grant,0,600,"
+      Troll,Terra,request,0,600,"
+
+- **A line that's commented out still counts.** `#Troll,Aqua,grant,0,600` makes a station `#Troll`,
+  and blames Aqua for 600 s granted without a request.
+- **More names that look alike hide a contest:** `DSS-14` with a no-break hyphen or an en dash,
+  `O'Higgins` with a curly apostrophe, `Timișoara` with a cedilla, `SG2` in full-width letters, and a
+  name between the marks of direction U+2068 and U+2069.
+- **`--report` can fail on a file that the user may write.** It exits with 3, and draws no picture, if
+  the folder is read-only, or if the file has mode 664 or 640 and a group that the user isn't in.
+- **Replacing a colleague's report makes it the runner's own,** without a word. With mode 666 its
+  group changes too. NOTES.md's open question assumes that a save keeps the owner.
+
+### Tried, with no fault found
+- Permissions, as root with every capability dropped: about 45 setups of unreadable, read-only and
+  sticky files and folders, other owners, umasks, access lists, and streams in a forbidden folder.
+- About 900 runs with one file operation made to fail. Each output was whole or as it was, no new
+  picture came without its report, and exit 0 always meant that both were saved.
+- Input that ends in a reset connection, a terminal's hang-up or Ctrl-D, streams that don't block,
+  signals while it writes, and seven names for a terminal.
+- About 60 odd paths and options, such as `..` through a link, 255-byte names, names that aren't
+  UTF-8, and other spellings of /dev/stdout with `>>`.
+- 29 ways to write a number, and about 30 more odd CSV files, with the line that each error names.
+- Every character of Unicode 14 in each case and encoding, and 100,000 random runs of accents in
+  each encoding. İ with a further accent is apart from i with it, which belongs with bug 1.
+- An input of 4.4 GB, 200,000 columns, 300,000 missions at one station and a name with 200,000
+  accents. The slowest that was timed was `--span 1` for 2,000 stations, at 23 s and 1 GB.
