@@ -229,3 +229,82 @@ test "a mistake in any column is blamed on the line that has it" (
   parts = refusal(text).split(':').map(part => "{part.trim()}")
   expect parts[..2] == ["line {line}", "{column.name}"]
 }
+
+// The cells of a header and some passes, with the columns in any order.
+fn typed_table(passes: Int, edit rng: random.Rng) -> List<List<Text>> {
+  var order = [0, 1, 2, 3, 4, 5, 6]
+  rng.shuffle(edit order)
+
+  var lines: List<List<Text>> = [["station", "mission", "kind", "start", "end", "note", "by"]]
+  for start in 0..passes {
+    kind = some_of([0x20, 0x9], edit rng) + Kind.all[rng.below(2)].name
+    lines.push(["Troll", "Aqua", kind + some_of([0x20, 0x9], edit rng), "{start}", "600", "ok", ""])
+  }
+
+  lines.map(cells => order.map(at => copy cells[at]))
+}
+
+fn count_passes(stations: [Station]) -> Int {
+  stations.sum(station => station.missions.sum(one => one.requests.size + one.grants.size))
+}
+
+test "wherever two ditto marks stand, no pass is lost without a word" (seed: Int) {
+  var rng = random.new(seed)
+  newline = ["\n", "\r\n"][rng.below(2)]
+  (passes, width) = (3, 7)
+  table = typed_table(passes, edit rng)
+
+  // Cells are numbered in the order of reading.
+  cells = table.flat_map(line => copy line)
+  for last in 0..cells.size {
+    for first in 0..last {
+      var marked = copy cells
+      (marked[first], marked[last]) = ("\"", "\"")
+      text = marked.chunks(width).map(line => line.join(",")).join(newline)
+
+      has_lost_a_kind = cells[first + 1..last].any(cell => Kind.from_name(cell.trim()) is not none)
+      if has_lost_a_kind and first / width != last / width {
+        expect refusal(text) == "line {first / width + 1}: a quote may have swallowed a pass"
+      } else {
+        expect not refusal(text).contains("swallowed")
+
+        // The command refuses an input with no passes.
+        found = count_passes(read(text)) catch _ { continue }
+        expect found == passes or found == 0
+      }
+    }
+  }
+}
+
+test "a cell is only suspect if it has a line break, and a piece that's just a kind" {
+  noted = "station,mission,kind,start,end,note\n"
+  for note in ["grant\n", "\ngrant", "a\r\n \trequest\t \r\nb", "a\nb,grant,c", "grant,a\nb"] {
+    expect refusal(noted + "a,b,grant,0,1,\"{note}\"")
+      == "line 2: a quote may have swallowed a pass"
+  }
+
+  for note in [
+    "grant",
+    "a,request,b",
+    "a\rgrant",
+    "a\ngrant\r",
+    "a\ngrant\r,b",
+    "a\nGrant",
+    "a\ngrants",
+    "a\nno grant",
+    "a\n\u{a0}grant",
+    "\u{feff}grant\na",
+    "a\n\"\"grant\"\"",
+  ] {
+    expect refusal(noted + "a,b,grant,0,1,\"{note}\"") == "accepted"
+  }
+}
+
+test "a swallowed pass is blamed for its row's other mistakes, but not for an earlier row's" {
+  swallowing = "a,\"\ngrant\",booked,2,1\n"
+  expect refusal(header + swallowing) == "line 2: a quote may have swallowed a pass"
+  expect refusal("a,a,\"\ngrant\"\n") == "line 1: a quote may have swallowed a pass"
+  expect refusal(header + "a,b,grant,2,1\n" + swallowing) == "line 2: the end is before the start"
+  expect refusal(header + "a,b,grant,0\n" + swallowing)
+    == "line 2: a row has a different number of cells than the header"
+}
