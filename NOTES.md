@@ -1,6 +1,9 @@
 # Notes
 
 ## Open questions
+- **Is it a breach of rule 6 to refuse a name for its line break?** `Land grant` is accepted as a name,
+  but with a line break for its space it's refused as a swallowed pass. We take it that it isn't:
+  that check is asked for in every column, and a refusal shows no other picture or number.
 - **May a run with `--report` say that it parted a file from its hard links?** A run that succeeds
   should leave standard error empty. But if the report or `-o` replaces a file that has other hard
   links, Stet's runtime prints one line there, which the program can't turn off. Avoiding it would
@@ -38,6 +41,9 @@
   is refused, even an extra column's. Headings and kinds are in lower case.
 - A missing or repeated column is reported at the header's own line. An input with no passes is
   refused as that, even if it lacks a column too.
+- The first row with a mistake is the one that's reported. A quote that may have swallowed a pass is
+  named before that row's other mistakes, such as its number of cells, if the row can be split into
+  cells at all.
 - Names are ordered by their characters' codes, ignoring all that's ignored when they're compared.
   So Évora comes after Zurich, and DSS-14 before DSS-5.
 - An input with no passes is refused, since viewers can't open a picture with no height. It's

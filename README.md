@@ -64,6 +64,12 @@ Times are whole seconds from the start of the day. A pass includes its start but
 clipped to the day, which is [0, 86400). Time outside the day isn't checked, even in a pass that runs
 past midnight. So a request of [86000, 86400) with a grant of [86000, 90000) gets no mention.
 
+A quoted cell may have several lines, but two stray quotes, such as ditto marks, make one cell of the
+passes between them. So a cell that holds a line break is cut at its commas and line breaks (LF or
+CR LF). If any piece is just `request` or `grant`, ignoring spaces and tabs around it, the input is
+refused with "line 3: a quote may have swallowed a pass". That's the line where the cell's row
+starts. This holds in every column, and in the header.
+
 Two names are the same station or mission, shown as it was first spelled, if they differ only in:
 - case, or how an accent is encoded
 - these invisible characters, wherever they stand: U+00AD, U+200B to U+200F, U+202A to U+202E,
@@ -172,6 +178,8 @@ whole list and every line of the picture, on passes at round times and on busy d
 ones, at spans from a second to a day and in rows of many heights.
 - Reading the whole input, splitting it into rows and cells, that good input is accepted, and which
   line a mistake is blamed on.
+- Refusing a quote that may have swallowed a pass. Two ditto marks are tried in every pair of a small
+  day's cells.
 - Which names count as the same, or as blank. Every character of Unicode is tried in a name, one at
   a time, and names are pasted at random with invisible characters and other white space.
 - The order of the stations and missions, and which spelling is shown.

@@ -25,7 +25,10 @@ pub fn read(text: Str) -> List<Station> {
 
   group_rows(text) catch e {
     match e {
-      csv.ParseError(error) => fail Invalid { line: error.line, message: "{error.kind.message()}" }
+      csv.ParseError(error) => {
+        check_quotes_up_to(text, error.line)
+        fail Invalid { line: error.line, message: "{error.kind.message()}" }
+      }
       Invalid(error) => fail error
     }
   }
@@ -118,6 +121,7 @@ fn group_rows(text: Str) -> List<Station> {
 
   var reader = csv.named_reader(text, ','), grouping = Grouping {}
   header_line = reader.line
+  check_quotes(reader.names, header_line)
   while next_pass(edit reader, header_line) is some(pass) {
     invariant grouping.passes == passes_read()
     invariant csv.Reader.next.calls.size == 1 + next_pass.calls.size
@@ -137,6 +141,7 @@ fn next_pass(edit reader: csv.Reader, header_line: Int) -> Pass? {
   }
 
   if not reader.next() { return none }
+  check_quotes(reader.row, reader.line)
   row = reader.decode<Row>(csv.RecordOptions { trim_cells: true }) catch e {
     // A missing or repeated heading only comes to light here, but it's the header's mistake.
     line = if has_one_heading(reader.names, e.column) { e.line } else { header_line }
@@ -153,9 +158,33 @@ fn next_pass(edit reader: csv.Reader, header_line: Int) -> Pass? {
   Pass { station: row.station, mission: row.mission, kind, interval }
 }
 
-// Like `trim_cells`, this ignores the spaces and tabs around a heading.
+// Two stray quotes, such as ditto marks, are valid CSV for one cell that holds all between them.
+fn check_quotes(cells: [Text], line: Int) {
+  if cells.any(cell => may_hold_a_pass(cell)) {
+    fail Invalid { line, message: "a quote may have swallowed a pass" }
+  }
+}
+
+fn may_hold_a_pass(cell: Str) -> Bool {
+  if not cell.has('\n') { return false }
+
+  pieces = cell.replace("\r\n", ",").replace("\n", ",")
+  pieces.split(',').any(piece => Kind.from_name(piece.trim_chars(padding)) is not none)
+}
+
+// Stray quotes in different columns leave a row of the wrong length, which only a reader with no
+// header will show.
+fn check_quotes_up_to(text: Str, last_line: Int) {
+  var reader = csv.reader(text, ',')
+  while (reader.next() catch _ { false }) and reader.line <= last_line {
+    check_quotes(reader.row, reader.line)
+  }
+}
+
+// What `trim_cells` ignores around a cell or a heading.
+const padding = ascii_set(" \t")
+
 fn has_one_heading(headings: [Text], column: Str) -> Bool {
-  padding = ascii_set(" \t")
   headings.count(heading => heading.trim_chars(padding) == column.trim_chars(padding)) == 1
 }
 
