@@ -94,6 +94,77 @@ test "a pasted mission's name isn't blamed for time that it requested" with scen
   })
 }
 
+test "an accent on a dotless i doesn't hide a contest" with scenarios {
+  rows = """
+    Río Grande,Aqua,request,0,600
+    Rı\u{301}o Grande,Terra,request,0,600
+    Rio Grande,Aura,request,0,600
+    """
+  with_tool(() => {
+    expect list_for(header + rows) == """
+      Río Grande [0, 600), from 00:00:00, 600 s: open
+        Aqua: waiting
+        Terra: waiting
+
+      By mission:
+        Aqua: 0 s won, 0 s lost, 600 s waiting, 0 s double-booked, 0 s taken
+        Terra: 0 s won, 0 s lost, 600 s waiting, 0 s double-booked, 0 s taken
+
+      """
+  })
+}
+
+test "a mission isn't blamed for the kind of i under its accent" with scenarios {
+  rows = """
+    Troll,Período,request,0,600
+    Troll,Perı\u{301}odo,grant,0,300
+    Troll,PERİ\u{301}ODO,grant,300,600
+    Troll,Terra,request,200,700
+    """
+  with_tool(() => {
+    expect list_for(header + rows) == """
+      Troll [200, 600), from 00:03:20, 400 s: settled
+        Período: won
+        Terra: lost
+
+      By mission:
+        Período: 400 s won, 0 s lost, 0 s waiting, 0 s double-booked, 0 s taken
+        Terra: 0 s won, 400 s lost, 0 s waiting, 0 s double-booked, 0 s taken
+
+      """
+  })
+}
+
+test "a name with an accent on any i is ordered as with a plain one" with scenarios {
+  rows = """
+    Nı\u{302}mes,Aqua,request,0,100
+    NÎMES,Terra,request,40,100
+    North Pole,Aqua,request,0,10
+    North Pole,Terra,request,0,10
+    Vịnh,Aqua,request,0,90
+    Vİ\u{323}NH,Terra,request,30,90
+    Vı\u{323}nh,Terra,grant,30,90
+    """
+  with_tool(() => {
+    expect list_for(header + rows) == """
+      North Pole [0, 10), from 00:00:00, 10 s: open
+        Aqua: waiting
+        Terra: waiting
+      Nı\u{302}mes [40, 100), from 00:00:40, 60 s: open
+        Aqua: waiting
+        Terra: waiting
+      Vịnh [30, 90), from 00:00:30, 60 s: settled
+        Aqua: lost
+        Terra: won
+
+      By mission:
+        Aqua: 0 s won, 60 s lost, 70 s waiting, 0 s double-booked, 0 s taken
+        Terra: 60 s won, 0 s lost, 70 s waiting, 0 s double-booked, 0 s taken
+
+      """
+  })
+}
+
 test "a space, a hyphen and nothing make three names" with scenarios {
   rows = """
     SG 2,Aqua,request,0,600
