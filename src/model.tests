@@ -10,7 +10,7 @@ pub table Site | label: Str {
 pub table Craft | label: Str {
   aqua          | "aqua"
   landsat       | "landsat 9"
-  terra         | "terra"
+  tiros         | "ti\u{301}ros"
 }
 
 // Ways to write a name that leave it the same name.
@@ -58,8 +58,8 @@ fn Pass.end(self) -> Int {
 fn Pass.spell(self, name: Str) -> Text {
   match @spelling {
     :plain => name
-    :shouted => name.upper_ascii()
-    :pasted => "\u{200b}" + name.replace(" ", "\u{a0}\u{200b} ")
+    :shouted => name.upper_ascii().replace("I", "İ")
+    :pasted => "\u{200b}" + name.replace(" ", "\u{a0}\u{200b} ").replace("i", "ı")
   }
 }
 

@@ -97,6 +97,62 @@ test "every letter is the same in each of its cases" {
   expect split == []
 }
 
+const every_i: List<Text> = ["i", "ı", "I", "İ"]
+
+fn encodings(name: Str) -> List<Text> { [name, unicode.nfc(name), unicode.nfd(name)] }
+
+// Equal keys make one name, and the key sets its place in the order.
+test "under any mark of Unicode, each i has a plain i's key" {
+  var split = List<Text>()
+  for code in 0..=0x10ffff {
+    mark = Char.of(u32(code)) else continue
+    if not unicode.category(mark).label.starts_with("M") { continue }
+
+    // An i with a dot above is İ.
+    plain = unicode.name_key(if mark == '\u{307}' { "rio" } else { "ri{mark}o" })
+    for letter in every_i {
+      for name in encodings("r{letter}{mark}o") {
+        if names.key(name) != plain { split.push(name) }
+      }
+    }
+  }
+
+  expect split == []
+}
+
+// A dot that follows some marks is on top of them, and no longer the letter's own.
+table Accent    | mark: Str  | lifts_dot: Bool {
+  dot           | "\u{307}"  | false
+  acute         | "\u{301}"  | true
+  circumflex    | "\u{302}"  | true
+  diaeresis     | "\u{308}"  | true
+  circle_around | "\u{20dd}" | true
+  stroke        | "\u{335}"  | false
+  ogonek        | "\u{328}"  | false
+  dot_below     | "\u{323}"  | false
+  tilde_below   | "\u{330}"  | false
+  tie           | "\u{361}"  | false
+  iota_below    | "\u{345}"  | false
+}
+
+test "under any accents the four i's are one letter, and nothing else is merged" (seed: Int) {
+  var rng = random.new(seed), name = "", plain = ""
+  for _ in 0..4 {
+    letter = (every_i + ["j", "l", "z", "\u{456}"])[rng.below(8)]
+    var is_on_i = every_i.has(letter)
+    name.add(letter)
+    plain.add(if is_on_i { "i" } else { letter })
+    for _ in 0..rng.below(5) {
+      accent = if rng.below(3) == 0 { Accent.dot } else { Accent.all[rng.below(Accent.all.size)] }
+      name.add(accent.mark)
+      if not (is_on_i and accent is :dot) { plain.add(accent.mark) }
+      if accent.lifts_dot { is_on_i = false }
+    }
+  }
+
+  for spelling in encodings(name) { expect names.key(spelling) == unicode.name_key(plain) }
+}
+
 const invisible: List<Int> = [
   0xad, 0x200b, 0x200c, 0x200d, 0x200e, 0x200f, 0x202a, 0x202b, 0x202c, 0x202d, 0x202e, 0x2060,
   0xfeff,
