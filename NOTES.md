@@ -31,9 +31,12 @@
 10. A mission's five totals add up to the length of the entries that name it.
 11. The saved report is, byte for byte, what standard error would have had.
 12. No picture or list goes out unless the report has been written whole.
+13. Swapping i, ı, I and İ in a name, under any accents, never changes the picture or any number in
+    the report or the list.
 
 ## Other rules
-- For Turkish's sake, i, ı, I and İ are all one letter in a name.
+- A dot above an i is no accent, however often it's repeated, since İ is an I with one. A dot on top
+  of another accent is one.
 - The report and the list show a name's first spelling with its odd spaces and invisible characters.
   A tab, a line break or a mark of direction in it may appear as U+FFFD.
 - A pass that ends where it starts is allowed, and covers nothing.
@@ -45,7 +48,8 @@
   named before that row's other mistakes, such as its number of cells, if the row can be split into
   cells at all.
 - Names are ordered by their characters' codes, ignoring all that's ignored when they're compared.
-  So Évora comes after Zurich, and DSS-14 before DSS-5.
+  So Évora comes after Zurich, and DSS-14 before DSS-5. Any of the four i's counts as a plain i, joined
+  to its accents, so Nîmes comes after North Pole.
 - An input with no passes is refused, since viewers can't open a picture with no height. It's
   refused in the same words with `--disputes`.
 - Neither the picture nor a saved report is ever written to the input file, whether that's named or

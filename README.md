@@ -72,6 +72,7 @@ starts. This holds in every column, and in the header.
 
 Two names are the same station or mission, shown as it was first spelled, if they differ only in:
 - case, or how an accent is encoded
+- which of i, ı, I and İ they have, whatever accents it carries. `Rio` and `Río` stay apart.
 - these invisible characters, wherever they stand: U+00AD, U+200B to U+200F, U+202A to U+202E,
   U+2060 and U+FEFF
 - white space, such as tabs and no-break spaces. It's dropped from a name's ends, and any run of it
@@ -181,7 +182,8 @@ ones, at spans from a second to a day and in rows of many heights.
 - Refusing a quote that may have swallowed a pass. Two ditto marks are tried in every pair of a small
   day's cells.
 - Which names count as the same, or as blank. Every character of Unicode is tried in a name, one at
-  a time, and names are pasted at random with invisible characters and other white space.
+  a time, and names are pasted at random with invisible characters and other white space. The four
+  i's are tried under every mark of Unicode, and under random runs of accents.
 - The order of the stations and missions, and which spelling is shown.
 - The four colors themselves, rounding a channel to an sRGB byte, and the ruler. A byte can't leave
   0 to 255.
