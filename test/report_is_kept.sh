@@ -10,6 +10,7 @@ if [ -z "$option" ]; then product=picture; else product=list; fi
 printf 'station,mission,kind,start,end\nTroll,Aqua,grant,0,43200\n' > day.csv
 "$PROGRAM" day.csv $option > expected.out 2> expected.txt
 echo "contention: the $product and the report would go to the same file" > refusal
+echo 'contention: the picture and standard error would go to the same file' > errors_refusal
 
 # Gives one empty file three names. A save replaces a file, which would part it from its hard link.
 make_file() {
@@ -78,10 +79,14 @@ for first in new ./new folder/../new '"$PWD/new"' here/new new.soft folder/up; d
   done
 done
 
-# Once the report goes elsewhere, standard error may share the picture's file.
+# Once the report goes elsewhere, standard error may share the list's file, but not the picture's.
 rm -f elsewhere
 draw '--report elsewhere > one 2>&1'
-{ [ "$code" = 0 ] && cmp -s expected.out one && has_report elsewhere; } || wrong '--report elsewhere'
+if [ "$product" = list ]; then
+  [ "$code" = 0 ] && cmp -s expected.out one && has_report elsewhere
+else
+  [ "$code" = 2 ] && cmp -s errors_refusal one && [ ! -e elsewhere ]
+fi || wrong '--report elsewhere'
 
 for both in '> one 2>&1' '2> one >&2' '-o one > one 2>&1' '-o /dev/stderr 2> one' \
   '-o /dev/fd/2 2> one' '-o /dev/fd/3 2> one 3>&2' '--report /dev/stdout > one 2>&1' \
