@@ -107,9 +107,11 @@ fn stat_output(out: Path?, name: Str) -> io.Stat? {
 }
 
 fn stat_report(report_file: Path?) -> io.Stat? {
-  path = report_file else return stat_stream("/dev/stderr")
+  path = report_file else return stat_stderr()
   io.stat(path) catch e { fail Failure.write_failed("can't write the report: {e}") }
 }
+
+fn stat_stderr() -> io.Stat? { stat_stream("/dev/stderr") }
 
 // A stream works even where its name can't be looked at, so that doesn't stop the run.
 fn stat_stream(name: Path) -> io.Stat? {
@@ -232,6 +234,14 @@ fn run(options: Options) {
           }
       }
     }
+  }
+
+  // Whatever may be written on standard error, the picture doesn't go to its regular file.
+  claim before ppm.Image.write {
+    last stat_output(options.out?.path(), _) returned output
+      and if output is some(target) and target.kind is :file {
+        last stat_stderr returned errors and not (errors is some(log) and log.is_same_file(target))
+      }
   }
 
   // What goes to standard error is the report on the stations that were read.

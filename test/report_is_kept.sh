@@ -1,6 +1,7 @@
 #!/bin/sh
 # However the built program, $PROGRAM, is told to send its report and its picture to one regular
-# file, it refuses and writes neither. Anywhere else, both arrive whole. It runs in an empty folder.
+# file, it refuses and writes neither. Anywhere else, both arrive whole. Nor can the picture share a
+# file with standard error, where the system's warnings go. It runs in an empty folder.
 set -eu
 
 # With the argument --disputes, it tries all of that for the list.
@@ -35,7 +36,19 @@ draw() {
 
 expect_refusal() {
   draw "$1"
-  { [ "$code" = 2 ] && cmp -s refusal one; } || wrong "$1"
+  { [ "$code" = 2 ] && cmp -s "${2:-refusal}" one; } || wrong "$1"
+}
+
+# The report is saved elsewhere, and standard error goes to the product's file. Only a list may.
+expect_errors_apart() {
+  rm -f elsewhere
+  if [ "$product" = list ]; then
+    draw "--report elsewhere $1"
+    { [ "$code" = 0 ] && grep -qx 'No disputes.' "$2" && has_report elsewhere; } || wrong "$1"
+  else
+    expect_refusal "--report elsewhere $1" errors_refusal
+    [ ! -e elsewhere ] || wrong "$1 saved the report"
+  fi
 }
 
 # Stet's runtime may add a notice of its own when a save parts a file from its hard link.
@@ -52,6 +65,12 @@ for picture in '-o one' '-o one.hard' '-o one.soft' '-o folder/../one' '-o "$PWD
       draw "$picture $redirect other$name"
       { [ "$code" = 0 ] && cmp -s expected.out "$saved" && has_report other; } ||
         wrong "$picture $redirect other$name"
+
+      expect_errors_apart "$picture $redirect one$name" "$saved"
+
+      draw "$picture --report elsewhere $redirect other$name"
+      { [ "$code" = 0 ] && cmp -s expected.out "$saved" && has_report elsewhere; } ||
+        wrong "$picture --report elsewhere $redirect other$name"
     done
   done
 
@@ -89,10 +108,22 @@ else
 fi || wrong '--report elsewhere'
 
 for both in '> one 2>&1' '2> one >&2' '-o one > one 2>&1' '-o /dev/stderr 2> one' \
-  '-o /dev/fd/2 2> one' '-o /dev/fd/3 2> one 3>&2' '--report /dev/stdout > one 2>&1' \
-  '--report /dev/stderr -o one 2> one'; do
+  '-o /dev/fd/2 2> one' '-o /dev/fd/3 2> one 3>&2'; do
   expect_refusal "$both"
+  expect_errors_apart "$both" one
 done
+
+# All three would share a file.
+if [ "$product" = list ]; then expected=refusal; else expected=errors_refusal; fi
+expect_refusal '--report /dev/stdout > one 2>&1' "$expected"
+expect_refusal '--report /dev/stderr -o one 2> one' "$expected"
+
+# The refusal comes before the input is read, or this empty one would be refused with 1.
+if [ "$product" = picture ]; then
+  code=0
+  "$PROGRAM" --report elsewhere < /dev/null > one 2>&1 || code=$?
+  { [ "$code" = 2 ] && cmp -s errors_refusal one; } || wrong 'an empty input'
+fi
 
 # A caller's temporary file often has no name left.
 make_file one
@@ -106,6 +137,10 @@ test "$failures" = 0
 cat expected.txt expected.out > both
 "$PROGRAM" day.csv $option 2>&1 | cmp - both
 "$PROGRAM" day.csv $option -o /dev/stderr 2>&1 | cmp - both
+
+# Standard error can still share a pipe or a device with the picture.
+"$PROGRAM" day.csv $option --report /dev/null 2>&1 | cmp - expected.out
+"$PROGRAM" day.csv $option --report /dev/null > /dev/null 2>&1
 
 if [ -z "$option" ]; then
   rm -r folder

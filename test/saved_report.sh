@@ -25,10 +25,23 @@ quietly "$PROGRAM" day.csv -o saved.ppm --report latest.txt
 test -L latest.txt
 cmp expected.txt today.txt
 
-# Replacing a file with other hard links gets one line from Stet's runtime, as NOTES.md says.
+# Replacing a file with other hard links may get a warning, as README.md says.
 ln today.txt archived.txt
 "$PROGRAM" day.csv -o saved.ppm --report today.txt 2> errors
 sed '/^A saved file had other names (hard links)/d' errors | cmp /dev/null -
+
+# Root without its capabilities can't copy this attribute. The warning is in neither output.
+unprivileged() { setpriv --bounding-set=-all --inh-caps=-all "$@"; }
+if { python3 -c 'import os; os.setxattr("report.txt", "security.note", b"x")' &&
+  unprivileged "$PROGRAM" --help; } > /dev/null 2>&1; then
+  code=0
+  unprivileged "$PROGRAM" day.csv --report report.txt > printed.ppm 2>&1 || code=$?
+  test "$code $(cat printed.ppm)" = '2 contention: the picture and standard error would go to the same file'
+
+  unprivileged "$PROGRAM" day.csv --report report.txt > printed.ppm 2> errors
+  cmp expected.txt report.txt
+  cmp expected.ppm printed.ppm
+fi
 
 quietly "$PROGRAM" day.csv --report /dev/null > printed.ppm
 cmp expected.ppm printed.ppm
