@@ -4,11 +4,6 @@
 - **Is it a breach of rule 6 to refuse a name for its line break?** `Land grant` is accepted as a name,
   but with a line break for its space it's refused as a swallowed pass. We take it that it isn't:
   that check is asked for in every column, and a refusal shows no other picture or number.
-- **May a run with `--report` say that it parted a file from its hard links?** A run that succeeds
-  should leave standard error empty. But if the report or `-o` replaces a file that has other hard
-  links, Stet's runtime prints one line there, which the program can't turn off. Avoiding it would
-  take a save of our own that doesn't keep the file's owner and permissions, so the line stays.
-  With `> day.ppm 2>&1` it lands in the picture.
 
 ## Rules that must always hold
 1. A pass covers exactly the seconds that it shares with a pixel's span, and across a row those add
@@ -29,10 +24,13 @@
 9. At each station, the entries in which two or more missions requested the time add up to exactly
    its contested total, and the double-booked entries to its total in the report.
 10. A mission's five totals add up to the length of the entries that name it.
-11. The saved report is, byte for byte, what standard error would have had.
+11. The saved report is, byte for byte, what standard error would have had, apart from the system's
+    own warnings.
 12. No picture or list goes out unless the report has been written whole.
 13. Swapping i, ı, I and İ in a name, under any accents, never changes the picture or any number in
     the report or the list.
+14. A run that exits with 0, and could see where its streams lead, never wrote a warning into the
+    picture's regular file.
 
 ## Other rules
 - A dot above an i is no accent, however often it's repeated, since İ is an I with one. A dot on top
@@ -61,8 +59,8 @@
 - Rule 7 covers `--report` too, even if the file doesn't exist yet, so `--report /dev/stdout` is
   refused when the picture is printed to the same regular file. Where two names only turn out to be
   one file once the report is saved, as on a disk that ignores case, the picture fails with 3.
-- With `--report`, standard error may share the picture's file, since the report isn't going there.
-  It may be REPORT too, but an error that comes after the save is then lost with the old file.
+- Standard error may be REPORT's file, but an error that comes after the save is then lost with the
+  old file. If the picture would go there too, the refusal names standard error and not the report.
 - A run goes on when it can't see where a stream leads, as when the file's full path is over 4,096
   bytes long, since refusing would also stop runs that use two files. There `> day.ppm 2>&1` spoils
   the picture, with exit 0.
@@ -70,8 +68,8 @@
   would land there too.
 - The picture is never printed on a terminal. An `-o` that names a character device other than
   /dev/null is refused, since it may be one.
-- The list may go to a terminal or another device. Every other rule here on where the picture goes,
-  and when, holds for the list too.
+- The list may go to a terminal or another device. Apart from that and rule 14, every rule here on
+  where the picture goes, and when, holds for the list too.
 - `-o` needn't reach every device, and what the program may touch isn't widened for that. A device
   that's out of its reach fails with 3.
 - Unrequested time isn't an error, so the exit code is still 0. Nor is it a contest, even where it

@@ -43,8 +43,11 @@ That saves the report in day.txt in place of writing it on standard error. It wo
 and for `--disputes`, with or without `-o`.
 - The file is created or replaced. It's saved whole or left as it was, and a run that's refused for
   its options or its input doesn't touch it.
-- Errors stay on standard error, and a run that succeeds writes nothing there. The one exception is
-  a notice from Stet's runtime when a file that's replaced has other hard links.
+- Errors stay on standard error. A run that succeeds writes nothing there but the system's own
+  warnings, about hard links, attributes or a path that it can't follow. They're no part of the
+  report.
+- A warning would spoil the picture, so `> day.ppm 2>&1` still exits with 2, before anything is read
+  or saved: "the picture and standard error would go to the same file". The list may share that file.
 - The report comes first. If it can't be saved, the run exits with 3 and writes no picture or list.
   If only the picture or list fails, the new report stays.
 - The run exits with 2 if the report would overwrite the input, named or redirected, or would share
@@ -136,9 +139,9 @@ mission's totals cover all stations. With no entries, the list is `No disputes.`
 | `taken` | was granted it without requesting it |
 
 The list goes where the picture would, with the same safeguards and exit codes, and disputes are no
-error. It may also go to a terminal or another device. `-o` is only sure to reach terminals,
-/dev/null and the devices in package.stet, so use the shell's `>` for any other. `--span` and
-`--row-height` are checked, but don't change the list.
+error. It may also go to a terminal or another device, or with `--report` to standard error's file.
+`-o` is only sure to reach terminals, /dev/null and the devices in package.stet, so use the shell's
+`>` for any other. `--span` and `--row-height` are checked, but don't change the list.
 
 ## What's proved, and what's tested
 
@@ -192,12 +195,13 @@ ones, at spans from a second to a day and in rows of many heights.
 - Turning the list's entries and totals into text. A script also adds up its entries for a million
   passes, and compares them with the report's totals and the list's own.
 - That each output goes where it was asked to, with nothing added, that a saved file is whole or
-  left as it was, that standard error stays empty with `--report`, and the exit codes.
+  left as it was, that `--report` leaves standard error to errors and warnings, and the exit codes.
 
 Checked on every run, and tested: the options' ranges, that neither picture nor list is going to the
 input file or the report's file, that `--report` doesn't name the input, and that the picture isn't
-going to a terminal. The checks on files can't see where piped passes came from, so they won't stop
-`cat day.csv | tmp/main -o day.csv`. Nor do they cover a stream whose file the system won't show.
+going to a terminal or to standard error's file. The checks on files can't see where piped passes
+came from, so they won't stop `cat day.csv | tmp/main -o day.csv`. Nor do they cover a stream whose
+file the system won't show.
 
 A million passes at 200 stations take about a second, or three with their list of 235 MB. A longer
 list takes longer, but no more memory.

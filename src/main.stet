@@ -70,9 +70,10 @@ fn protect_input(file: Path?, out: Path?, name: Str) {
 }
 
 // Fails if the product would go to the same regular file as the report. With no path for the
-// report, that's the file that standard error was redirected to.
+// report, that's the file that standard error was redirected to. No picture may share that one.
 fn protect_report(out: Path?, report_file: Path?, product: Product) {
   is_shared = if stat_output(out, product.name) is some(target) {
+    if product is :picture and report_file is not none { protect_picture(target) }
     target.kind is :file and stat_report(report_file) is some(log) and log.is_same_file(target)
   } else {
     out is some(first) and report_file is some(second) and is_same_place(first, second)
@@ -80,6 +81,14 @@ fn protect_report(out: Path?, report_file: Path?, product: Product) {
 
   if is_shared {
     fail Failure.cannot_start("the {product.name} and the report would go to the same file")
+  }
+}
+
+// Fails if the picture's destination is the regular file that standard error was redirected to.
+// Even with no report there, the system may write a warning, and no viewer would open the picture.
+fn protect_picture(target: io.Stat) {
+  if target.kind is :file and stat_stderr() is some(log) and log.is_same_file(target) {
+    fail Failure.cannot_start("the picture and standard error would go to the same file")
   }
 }
 
