@@ -77,6 +77,9 @@
 - A pass that lies wholly outside the day is counted in the report, and its station still has a row.
 - The report is written first, and if that fails there's no picture. That exits with 3 even if the
   cause is a reader who closed the pipe.
+- A named pipe is waited on until it has a reader. One that `--report` and `-o` share is opened just
+  once, and if its reader leaves early the run fails with 3. With `-o p 2> p`, `-o` still opens it after
+  the report, so if the reader has left by then, the run waits for another.
 - With `--report`, the report is saved whatever keeps the picture from being written. Without it, an
   `-o` that can't be looked at fails before the input is read.
 - A run that's interrupted while it saves leaves the old picture or report, and a hidden file beside

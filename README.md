@@ -52,6 +52,8 @@ and for `--disputes`, with or without `-o`.
   If only the picture or list fails, the new report stays.
 - The run exits with 2 if the report would overwrite the input, named or redirected, or would share
   a regular file with the picture or list.
+- They can share a named pipe, by one name or two. With `--report p -o p`, its reader gets the report
+  and then the picture or list.
 - `--report /dev/stdout` prints the report, and /dev/null or a terminal takes it too. Any other
   device, or a link to /dev/null, may fail with 3.
 

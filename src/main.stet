@@ -38,7 +38,8 @@ claim never uses files except [files.read, io.save_or_print, file_changes.create
 claim never uses Stdout except [io.save_or_print, io.write_stdout, cli.read, cli.report]
 claim never uses io.write_stdout except [save_report, cli.read, cli.report]
 claim never uses io.save_or_print except [save_report, write_product]
-claim never uses file_changes.create except [write_product]
+claim never uses io.File.add except [save_report, write_product]
+claim never uses file_changes.create except [open_shared_pipe, write_product]
 claim before write_product { Stderr.write returned :done or save_report returned _ }
 claim before io.File.add(_, _) { file_changes.create returned _ }
 
@@ -163,26 +164,81 @@ fn timelines_of(stations: [Station]) -> List<Timeline> {
   stations.map(station => Timeline.of(station.missions))
 }
 
-fn write_report(text: Str, report_file: Path?) {
+// Opens the report's pipe if `out` names it too, so that one opening serves both. A named pipe's
+// reader stops when it's closed, and to open it again would wait for another reader.
+fn open_shared_pipe(out: Path?, report_file: Path?) -> io.File? {
+  (first, second) = (try report_file, try out)
+
+  // Standard output stays open anyway.
+  if is_stdout(first) or is_stdout(second) or not is_one_pipe(first, second) { return none }
+  file_changes.create(first, durable: false) catch e {
+    fail Failure.write_failed("can't write the report: {e}")
+  }
+}
+
+// If a path can't be looked at, saving to it fails and says why.
+fn is_one_pipe(first: Path, second: Path) -> Bool {
+  (io.stat(first) is some(stat) and stat.kind is :pipe and io.is_same_file(first, second)) catch _ {
+    false
+  }
+}
+
+fn write_report(text: Str, report_file: Path?, pipe: io.File?) {
   if report_file is some(path) {
-    save_report(text, path) catch e { fail Failure.write_failed("can't write the report: {e}") }
+    save_report(text, path, pipe) catch e {
+      fail Failure.write_failed("can't write the report: {e}")
+    }
   } else if Stderr.write(text) is not :done {
     fail Failure.write_failed("can't write the report")
   }
 }
 
-fn save_report(text: Str, path: Path) {
+fn save_report(text: Str, path: Path, pipe: io.File?) {
   claim if succeeds {
-    io.write_stdout(text) returned _ or io.save_or_print(path, _) returned _
+    if pipe is none {
+      io.write_stdout(text) returned _ or io.save_or_print(path, _) returned _
+    } else {
+      io.File.add(_, text) returned _
+    }
   }
 
-  // On a closed pipe `save_or_print` would end the run quietly, with no word of the lost picture.
-  if is_stdout(path) { io.write_stdout(text) } else { io.save_or_print(path, add => add(text)) }
+  if pipe is some(opened) {
+    opened.add(text)
+  } else if is_stdout(path) {
+    // On a closed pipe `save_or_print` would end the run quietly, with no word of the lost picture.
+    io.write_stdout(text)
+  } else {
+    io.save_or_print(path, add => add(text))
+  }
 }
 
-fn write_list(stations: [Station], out: Path?) {
-  // `save_or_print` takes a terminal, but fails on a device such as /dev/zero.
-  if out is some(path) and is_device(path) {
+// Writes what `fill` adds in large pieces, as `save_or_print` does.
+fn add_buffered(pipe: io.File, fill: fn(fn([u8]) fails io.Error) fails io.Error) {
+  var pending = List<u8>()
+  fill(bytes => {
+    pending.extend(bytes)
+    if pending.size >= 65_536 {
+      pipe.add(pending)
+      pending.clear()
+    }
+  })
+
+  pipe.add(pending)
+}
+
+fn write_picture(image: ppm.Image, out: Path?, pipe: io.File?) {
+  if pipe is some(opened) {
+    add_buffered(opened, add => image.write(add))
+  } else {
+    io.save_or_print(out, add => image.write(add))
+  }
+}
+
+fn write_list(stations: [Station], out: Path?, pipe: io.File?) {
+  if pipe is some(opened) {
+    add_buffered(opened, add => listing.write(stations, add))
+  } else if out is some(path) and is_device(path) {
+    // `save_or_print` takes a terminal, but fails on a device such as /dev/zero.
     var device = file_changes.create(path, durable: false)
     listing.write(stations, bytes => device.add(bytes))
   } else {
@@ -190,13 +246,19 @@ fn write_list(stations: [Station], out: Path?) {
   }
 }
 
-fn write_product(stations: [Station], timelines: [Timeline], options: Options, product: Product) {
+fn write_product(
+  stations: [Station],
+  timelines: [Timeline],
+  options: Options,
+  product: Product,
+  pipe: io.File?,
+) {
   match product {
     :picture => {
       image = picture.draw(timelines, Columns { span: options.span }, options.row_height)
-      io.save_or_print(options.out?.path(), add => image.write(add))
+      write_picture(image, options.out?.path(), pipe)
     }
-    :list => write_list(stations, options.out?.path())
+    :list => write_list(stations, options.out?.path(), pipe)
   }
 }
 
@@ -210,18 +272,26 @@ fn run(options: Options) {
     }
   }
 
+  claim before save_report(_, path, pipe) {
+    pipe is none or file_changes.create(path, _) returned _
+  }
+
   // The report goes to just one of the two.
   claim if options.report is none { save_report never called } else { Stderr.write never called }
 
   // However the passes arrive, each destination has been compared with their source.
   claim before io.save_or_print(out, _) { protect_input(options.file?.path(), out, _) returned _ }
   claim before save_report(_, path) { protect_input(options.file?.path(), path, _) returned _ }
+  claim before write_product {
+    protect_input(options.file?.path(), options.out?.path(), _) returned _
+  }
 
-  // Only a list is written in place, and only to a device.
+  // Nothing is written in place but a pipe that -o names, or a device that takes the list.
   claim before file_changes.create(path, _) {
-    options.disputes
-      and protect_input(options.file?.path(), path, _) returned _
-      and last is_device(path) returned true
+    (options.out is some(out) and last is_one_pipe(path, out.path()) returned true)
+      or (options.disputes
+        and protect_input(options.file?.path(), path, _) returned _
+        and last is_device(path) returned true)
   }
 
   // The report isn't written to a regular file that the picture or list is going to.
@@ -300,7 +370,8 @@ fn run(options: Options) {
   input = read_input(options.file?.path()) catch e { fail Failure.cannot_start("{e}") }
   stations = parse(input)
   timelines = timelines_of(stations)
-  write_report(report.text(stations, timelines), options.report?.path())
+  pipe = open_shared_pipe(options.out?.path(), options.report?.path())
+  write_report(report.text(stations, timelines), options.report?.path(), pipe)
 
   // Two names may only now turn out to be one file, as on a disk that ignores case.
   if options.report is not none {
@@ -309,7 +380,7 @@ fn run(options: Options) {
     }
   }
 
-  write_product(stations, timelines, options, product) catch e {
+  write_product(stations, timelines, options, product, pipe) catch e {
     fail Failure.write_failed("can't write the {product.name}: {e}")
   }
 }
