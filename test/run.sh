@@ -66,6 +66,11 @@ fi
 
 if [ -e /dev/full ]; then
   code=0
+  "$PROGRAM" --help > /dev/full 2> errors || code=$?
+  test "$code" = 3
+  grep -q "^contention: can't write the help" errors
+
+  code=0
   "$PROGRAM" day.csv -o unreported.ppm 2> /dev/full || code=$?
   test "$code" = 3
   test ! -e unreported.ppm
