@@ -428,6 +428,15 @@ test "a missing column is blamed on the header's line" with scenarios {
   })
 }
 
+test "the help is printed, and nothing else is done" with scenarios {
+  with_tool(() => {
+    result = run_command(each("--help", "-h", "day.csv -o day.ppm --help"))
+    expect result.exit_code == 0 and result.stderr == "" and read_file_bytes("day.ppm") is none
+    expect result.stdout.starts_with("usage: contention [options] [FILE]\nDraws a day of ")
+    expect result.stdout.ends_with("(40 by default)\n  -h, --help\n")
+  })
+}
+
 test "options are checked" with scenarios {
   with_tool(() => {
     option = each("--span 0", "--span 86401", "--row-height 0", "--row-height 1001")

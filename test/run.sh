@@ -66,11 +66,6 @@ fi
 
 if [ -e /dev/full ]; then
   code=0
-  "$PROGRAM" --help > /dev/full 2> errors || code=$?
-  test "$code" = 3
-  grep -q "^contention: can't write the help" errors
-
-  code=0
   "$PROGRAM" day.csv -o unreported.ppm 2> /dev/full || code=$?
   test "$code" = 3
   test ! -e unreported.ppm
@@ -91,3 +86,22 @@ if [ -e /dev/full ]; then
     grep -q "^contention: can't write the list: .*full" report
   done
 fi
+
+# Whatever is printed, and however standard output refuses it, the run names it and exits with 3.
+for printed in 'help --help' 'help -h' 'help day.csv --help' 'picture day.csv' \
+  'list day.csv --disputes' 'report day.csv -o /dev/null --report /dev/stdout'; do
+  for out in '> /dev/full' '>&-' '1< report'; do
+    if [ "$out" = '> /dev/full' ] && [ ! -e /dev/full ]; then continue; fi
+    code=0
+    eval "\"\$PROGRAM\" ${printed#* } $out" 2> errors || code=$?
+    test "$code" = 3 || { echo "${printed#* } $out: exit code $code"; exit 1; }
+    grep -q "^contention: can't write the ${printed%% *}" errors
+  done
+done
+
+# The help's reader may leave, as the picture's may. Descriptor 4 is a pipe whose reader has gone.
+mkfifo pipe
+exec 3<> pipe 4> pipe 3<&-
+code=0
+"$PROGRAM" --help >&4 || code=$?
+test "$code" = 141
