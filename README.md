@@ -28,8 +28,8 @@ missions, requested or not, the report goes on to give those stations' totals:
       Troll: 300 s
 
 With no file it reads standard input, and with no `-o` it writes to standard output. It exits with 1
-for bad input, 2 for a bad option or a file that can't be read, and 3 if it can't write. If the
-picture's reader closes the pipe, as `head` does, it stops with 141.
+for bad input, 2 for a bad option or a file that can't be read, and 3 if it can't write, even the
+help. If the picture's reader closes the pipe, as `head` does, it stops with 141.
 
 It also exits with 2, and writes neither report nor picture, if the two would go to the same regular
 file, as with `> day.ppm 2>&1`. They can share a pipe or /dev/null. It can't tell if the system

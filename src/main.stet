@@ -33,9 +33,9 @@ Options is cli.Cli {
   row_height as "--row-height PIXELS"
 }
 
-// Apart from the report itself, output only goes out by `write_product`, after the report.
+// Apart from the help and the report, output only goes out by `write_product`, after the report.
 claim never uses files except [files.read, io.save_or_print, file_changes.create, io.File.add]
-claim never uses Stdout except [io.save_or_print, io.write_stdout, cli.read, cli.report]
+claim never uses Stdout except [io.save_or_print, io.write_stdout, print_help, cli.read, cli.report]
 claim never uses io.write_stdout except [save_report, cli.read, cli.report]
 claim never uses io.save_or_print except [save_report, write_product]
 claim never uses io.File.add except [save_report, write_product]
@@ -389,8 +389,20 @@ fn stop(exit_code: u8, message: Str) -> u8 {
   io.report(exit_code, "contention: {system.unquoted_line(message)}")
 }
 
+// `cli` would print it too, but would end the run with 101 if it were lost.
+fn print_help(lines: [LogLine]) -> u8 {
+  io.with_stdout(add => for line in lines { add("{line}\n") }) catch e {
+    return stop(3, "can't write the help: {e}")
+  }
+
+  0
+}
+
 fn main() -> u8 {
-  options = cli.read<Options>("contention") catch e { return cli.report(e) }
+  options = cli.read<Options>("contention", prints_help: false) catch e {
+    return if e.reason is :help { print_help(e.help) } else { cli.report(e) }
+  }
+
   run(options) catch failure {
     return match failure {
       :invalid(message) => stop(1, message)
