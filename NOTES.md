@@ -1,9 +1,9 @@
 # Notes
 
 ## Open questions
-- **Is it a breach of rule 6 to refuse a name for its line break?** `Land grant` is accepted as a name,
-  but with a line break for its space it's refused as a swallowed pass. We take it that it isn't:
-  that check is asked for in every column, and a refusal shows no other picture or number.
+- **Is it a breach of rule 6 to refuse a name for its line break?** `Land grant` is accepted as a
+  name, but with a line break for its space it's refused as a swallowed pass. We take it that it
+  isn't: that check is asked for in every column, and a refusal shows no other picture or number.
 
 ## Rules that must always hold
 1. A pass covers exactly the seconds that it shares with a pixel's span, and across a row those add
@@ -39,15 +39,16 @@
   A tab, a line break or a mark of direction in it may appear as U+FFFD.
 - A pass that ends where it starts is allowed, and covers nothing.
 - Columns of the CSV may come in any order, and extra ones are ignored. A header that repeats a name
-  is refused, even an extra column's. Headings and kinds are in lower case.
+  is refused, even an extra column's if it's spelled with the same spaces. Headings and kinds are in
+  lower case.
 - A missing or repeated column is reported at the header's own line. An input with no passes is
   refused as that, even if it lacks a column too.
 - The first row with a mistake is the one that's reported. A quote that may have swallowed a pass is
   named before that row's other mistakes, such as its number of cells, if the row can be split into
   cells at all.
 - Names are ordered by their characters' codes, ignoring all that's ignored when they're compared.
-  So Évora comes after Zurich, and DSS-14 before DSS-5. Any of the four i's counts as a plain i, joined
-  to its accents, so Nîmes comes after North Pole.
+  So Évora comes after Zurich, and DSS-14 before DSS-5. Any of the four i's counts as a plain i,
+  joined to its accents, so Nîmes comes after North Pole.
 - An input with no passes is refused, since viewers can't open a picture with no height. It's
   refused in the same words with `--disputes`.
 - Neither the picture nor a saved report is ever written to the input file, whether that's named or
@@ -78,8 +79,8 @@
 - The report is written first, and if that fails there's no picture. That exits with 3 even if the
   cause is a reader who closed the pipe.
 - A named pipe is waited on until it has a reader. One that `--report` and `-o` share is opened just
-  once, and if its reader leaves early the run fails with 3. With `-o p 2> p`, `-o` still opens it after
-  the report, so if the reader has left by then, the run waits for another.
+  once, and if its reader leaves early the run fails with 3. With `-o p 2> p`, `-o` still opens it
+  after the report, so if the reader has left by then, the run waits for another.
 - With `--report`, the report is saved whatever keeps the picture from being written. Without it, an
   `-o` that can't be looked at fails before the input is read.
 - A run that's interrupted while it saves leaves the old picture or report, and a hidden file beside

@@ -46,14 +46,15 @@ and for `--disputes`, with or without `-o`.
 - Errors stay on standard error. A run that succeeds writes nothing there but the system's own
   warnings, about hard links, attributes or a path that it can't follow. They're no part of the
   report.
-- A warning would spoil the picture, so `> day.ppm 2>&1` still exits with 2, before anything is read
-  or saved: "the picture and standard error would go to the same file". The list may share that file.
+- A warning would spoil the picture, so `> day.ppm 2>&1` exits with 2 here too, before anything is
+  read or saved: "the picture and standard error would go to the same file". The list may share that
+  file.
 - The report comes first. If it can't be saved, the run exits with 3 and writes no picture or list.
   If only the picture or list fails, the new report stays.
 - The run exits with 2 if the report would overwrite the input, named or redirected, or would share
   a regular file with the picture or list.
-- They can share a named pipe, by one name or two. With `--report p -o p`, its reader gets the report
-  and then the picture or list.
+- The report can share a named pipe with the picture or list, by one name or two. With
+  `--report p -o p`, its reader gets the report and then the rest.
 - `--report /dev/stdout` prints the report, and /dev/null or a terminal takes it too. Any other
   device, or a link to /dev/null, may fail with 3.
 
@@ -69,10 +70,10 @@ Times are whole seconds from the start of the day. A pass includes its start but
 clipped to the day, which is [0, 86400). Time outside the day isn't checked, even in a pass that runs
 past midnight. So a request of [86000, 86400) with a grant of [86000, 90000) gets no mention.
 
-A quoted cell may have several lines, but two stray quotes, such as ditto marks, make one cell of the
-passes between them. So a cell that holds a line break is cut at its commas and line breaks (LF or
-CR LF). If any piece is just `request` or `grant`, ignoring spaces and tabs around it, the input is
-refused with "line 3: a quote may have swallowed a pass". That's the line where the cell's row
+A quoted cell may have several lines, but two stray quotes, such as ditto marks, make one cell of
+the passes between them. So a cell that holds a line break is cut at its commas and line breaks (LF
+or CR LF). If any piece is just `request` or `grant`, ignoring spaces and tabs around it, the input
+is refused with "line 3: a quote may have swallowed a pass". That's the line where the cell's row
 starts. This holds in every column, and in the header.
 
 Two names are the same station or mission, shown as it was first spelled, if they differ only in:
@@ -145,6 +146,13 @@ error. It may also go to a terminal or another device, or with `--report` to sta
 `-o` is only sure to reach terminals, /dev/null and the devices in package.stet, so use the shell's
 `>` for any other. `--span` and `--row-height` are checked, but don't change the list.
 
+## Limits
+- There are no comments. A line that starts with `#` is a pass like any other.
+- A file that's cut short may go unnoticed, as when its last line ends in `0,6` in place of `0,600`.
+- Saving replaces a file, so it needs a writable folder, and may change the file's owner or fail
+  over its group.
+- Extra headings that differ only in spaces, such as `note, note`, aren't repeats.
+
 ## What's proved, and what's tested
 
 These rules are proved for every input, as long as the program doesn't crash or run out of memory.
@@ -184,8 +192,8 @@ whole list and every line of the picture, on passes at round times and on busy d
 ones, at spans from a second to a day and in rows of many heights.
 - Reading the whole input, splitting it into rows and cells, that good input is accepted, and which
   line a mistake is blamed on.
-- Refusing a quote that may have swallowed a pass. Two ditto marks are tried in every pair of a small
-  day's cells.
+- Refusing a quote that may have swallowed a pass. Two ditto marks are tried in every pair of a
+  small day's cells.
 - Which names count as the same, or as blank. Every character of Unicode is tried in a name, one at
   a time, and names are pasted at random with invisible characters and other white space. The four
   i's are tried under every mark of Unicode, and under random runs of accents.

@@ -45,6 +45,16 @@ test "columns are found by name, and others are ignored" {
     == read(header + "Troll,Aqua,grant,1,2\n")
 }
 
+test "a line that starts with # is a pass" {
+  expect read(header + "#Troll,Aqua,grant,0,600\n").map(station => station.name) == ["#Troll"]
+}
+
+test "extra headings that differ in their spaces aren't repeats" {
+  expect refusal("station,mission,kind,start,end,note, note\na,b,grant,0,1,,\n") == "accepted"
+  expect refusal("station,mission,kind,start,end,note,note\na,b,grant,0,1,,\n")
+    .starts_with("line 1: ")
+}
+
 test "a mistake is refused with its line" {
   expect refusal(header + "a,b,grant,0,1\n\na,b,grant,2,1\n")
     == "line 4: the end is before the start"
