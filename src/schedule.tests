@@ -310,15 +310,11 @@ fn typed_table(passes: Int, edit rng: random.Rng) -> List<List<Text>> {
   lines.map(cells => order.map(at => copy cells[at]))
 }
 
-fn count_passes(stations: [Station]) -> Int {
-  stations.sum(station => station.missions.sum(one => one.requests.size + one.grants.size))
-}
-
 test "wherever two ditto marks stand, no pass is lost without a word" (seed: Int) {
   var rng = random.new(seed)
   newline = ["\n", "\r\n"][rng.below(2)]
-  (passes, width) = (3, 7)
-  table = typed_table(passes, edit rng)
+  table = typed_table(3, edit rng)
+  width = table[0].size
 
   // Cells are numbered in the order of reading.
   cells = table.flat_map(line => copy line)
@@ -332,11 +328,8 @@ test "wherever two ditto marks stand, no pass is lost without a word" (seed: Int
       if has_lost_a_kind and first / width != last / width {
         expect refusal(text) == "line {first / width + 1}: a quote may have swallowed a pass"
       } else {
-        expect not refusal(text).contains("swallowed")
-
-        // The command refuses an input with no passes.
-        found = count_passes(read(text)) catch _ { continue }
-        expect found == passes or found == 0
+        // The marks have still joined some cells, or taken the place of a kind.
+        expect refusal(text) != "accepted" and not refusal(text).contains("swallowed")
       }
     }
   }
