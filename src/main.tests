@@ -37,6 +37,24 @@ test "the picture has a row for each station and a column for each span" with sc
   })
 }
 
+test "a printed picture blends its colors, and its last column may be short" with scenarios {
+  rows = """
+    Troll,Aqua,request,29000,33000
+    Troll,Terra,request,32000,34200
+    Troll,Aqua,grant,29500,31000
+    Kiruna,Terra,request,83000,90000
+    Kiruna,Aqua,grant,0,9000
+    """
+  kiruna: List<u8> = [0x14, 0x1b, 0x26, 0x14, 0x1b, 0x26, 0x1d, 0x30, 0x4e]
+  troll: List<u8> = [0x1e, 0x2d, 0x35, 0x42, 0x3f, 0x4b, 0x14, 0x1b, 0x26]
+
+  with_tool(() => {
+    result = run_command("--span 30000 --row-height 2", input: header + rows)
+    expect result.exit_code == 0 and result.stderr.contains("Aqua: 9000 s")
+    expect result.stdout.bytes == concat(["P6\n3 4\n255\n", kiruna, kiruna, troll, troll])
+  })
+}
+
 test "time that wasn't requested is reported, and isn't drawn" with scenarios {
   with_tool(() => {
     expect run_command(
@@ -181,6 +199,36 @@ test "a space, a hyphen and nothing make three names" with scenarios {
       All of the day's granted time was requested.
 
       """
+  })
+}
+
+test "names are ordered by their characters' codes" with scenarios {
+  input = """
+    \u{feff}end,note,kind,mission,start,station
+    60,,request,Aqua,0,Évora
+    120,late,request,Aqua,0,Zurich
+    180,,request,Aqua,0,DSS-5
+    240,,request,Aqua,0,DSS-14
+    300,,request,Aqua,0,#Troll
+    90000,,grant,Aqua,90000,Inuvik
+
+    """
+  with_tool(() => {
+    write_file("day.csv", input.replace("\n", "\r\n"))
+    expect run_command("day.csv -o day.ppm --report /dev/stdout") == CommandResult {
+      stdout: """
+        row  station  requested  granted  contested
+          1  #Troll       300 s      0 s        0 s
+          2  DSS-14       240 s      0 s        0 s
+          3  DSS-5        180 s      0 s        0 s
+          4  Inuvik         0 s      0 s        0 s
+          5  Zurich       120 s      0 s        0 s
+          6  Évora         60 s      0 s        0 s
+
+        All of the day's granted time was requested.
+
+        """,
+    }
   })
 }
 
@@ -383,6 +431,30 @@ test "a quote that may have swallowed a pass is refused" with scenarios {
   })
 }
 
+test "stray quotes in different columns are blamed, unless an earlier row is wrong" with scenarios {
+  swallowing = """
+    {noted_header}
+    Troll,Aqua,request,0,600,urgent
+    Troll,Aqua,grant,0,600,"
+    Troll,Terra,request,0,600,
+    ",Aura,request,0,600,
+
+    """
+  short_row_first = """
+    {noted_header}
+    Troll,Aqua,request,0,600
+    Troll,Aqua,grant,0,600,"
+    Troll,Terra,request,0,600,"
+
+    """
+  with_tool(() => {
+    expect run_command("--disputes", input: swallowing)
+      == refusal(1, "line 3: a quote may have swallowed a pass")
+    expect run_command("--disputes", input: short_row_first)
+      == refusal(1, "line 2: a row has a different number of cells than the header")
+  })
+}
+
 // Returns the list for this input, in which all granted time has to have been requested.
 fn list_for(input: Str) -> Text {
   result = run_command("--disputes", input: input)
@@ -430,10 +502,24 @@ test "a missing column is blamed on the header's line" with scenarios {
 
 test "the help is printed, and nothing else is done" with scenarios {
   with_tool(() => {
-    result = run_command(each("--help", "-h", "day.csv -o day.ppm --help"))
-    expect result.exit_code == 0 and result.stderr == "" and read_file_bytes("day.ppm") is none
-    expect result.stdout.starts_with("usage: contention [options] [FILE]\nDraws a day of ")
-    expect result.stdout.ends_with("(40 by default)\n  -h, --help\n")
+    expect run_command(each("--help", "-h", "day.csv -o day.ppm --help")) == CommandResult {
+      stdout: """
+        usage: contention [options] [FILE]
+        Draws a day of ground-station passes as a PPM picture, with a row for each station. FILE is CSV
+        with the columns station, mission, kind (request or grant), start and end (in seconds from the
+        start of the day). With no FILE, it reads standard input. A report on standard error names
+        the rows, and lists granted time that wasn't requested.
+          -o, --out PICTURE    save the picture or list here, in place of printing it
+          --report REPORT      save the report here, in place of writing it on standard error
+          --disputes           list who wanted the antenna and who got it, in place of the picture
+          --span SECONDS       the seconds in each pixel column (1 to 86400) (60 by default)
+          --row-height PIXELS  the height of each station's row (1 to 1000) (40 by default)
+          -h, --help
+
+        """,
+    }
+
+    expect read_file_bytes("day.ppm") is none
   })
 }
 
@@ -616,6 +702,19 @@ test "the report can't share a file with the picture or list, even a new one" wi
   })
 }
 
+test "the destinations are checked before the passes are" with scenarios {
+  with_tool(() => {
+    write_file("day.csv", header + "Troll,Aqua,grant,2,1\n")
+    expect run_command("day.csv --disputes -o new.txt --report ./new.txt")
+      == refusal(2, "the list and the report would go to the same file")
+    expect read_file("new.txt") is none
+
+    result = run_command("day.csv -o {"x".repeat(300)}")
+    expect result.exit_code == 3 and result.stdout == ""
+    expect result.stderr.starts_with("contention: can't write the picture: ")
+  })
+}
+
 test "on a disk that ignores case, the picture doesn't replace the new report" with scenarios {
   with_tool(() => {
     main_host().edit_disk(disk => { disk.ignores_case = true })
@@ -653,6 +752,29 @@ test "if only the picture or list fails, the new report stays" with scenarios {
     expect result.exit_code == 3
     expect result.stderr.contains("contention: can't write the {product}: ")
     expect read_file("report.txt") == run_command("day.csv --disputes").stderr
+  })
+}
+
+test "the report is printed even if the picture's file can't be looked at" with scenarios {
+  with_tool(() => {
+    write_file(
+      "day.csv",
+      header + """
+        Troll,Aqua,request,0,600
+        Troll,Terra,request,500,900
+        Troll,Terra,grant,600,900
+        """,
+    )
+    result = run_command("day.csv -o {"x".repeat(300)} --report /dev/stdout")
+    expect result.exit_code == 3
+    expect result.stderr.starts_with("contention: can't write the picture: ")
+    expect result.stdout == """
+      row  station  requested  granted  contested
+        1  Troll        900 s    300 s      100 s
+
+      All of the day's granted time was requested.
+
+      """
   })
 }
 

@@ -359,6 +359,12 @@ test "a cell is only suspect if it has a line break, and a piece that's just a k
   }
 }
 
+test "a name is refused if a line break makes it look like a swallowed pass" {
+  expect refusal(header + "Land grant,b,grant,0,1\n") == "accepted"
+  expect refusal(header + "\"Land\ngrant\",b,grant,0,1\n")
+    == "line 2: a quote may have swallowed a pass"
+}
+
 test "a swallowed pass is blamed for its row's other mistakes, but not for an earlier row's" {
   swallowing = "a,\"\ngrant\",booked,2,1\n"
   expect refusal(header + swallowing) == "line 2: a quote may have swallowed a pass"
