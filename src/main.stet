@@ -4,11 +4,12 @@ import file_changes
 import io
 import system
 import ./day { Columns }
+import ./destinations { Destinations }
 import ./failure { Failure, cannot_write }
 import ./listing
 import ./picture
-import ./places { is_one_pipe, is_stdout, is_unknown_device }
-import ./plan { Plan, Product }
+import ./places
+import ./plan { Plan }
 import ./ppm
 import ./report
 import ./safeguards
@@ -39,11 +40,16 @@ Options is cli.Cli {
 // Apart from the help and the report, output only goes out by `write_product`, after the report.
 claim never uses files except [files.read, io.save_or_print, file_changes.create, io.File.add]
 claim never uses Stdout except [io.save_or_print, io.write_stdout, print_help, cli.read, cli.report]
-claim never uses io.write_stdout except [save_report, cli.read, cli.report]
-claim never uses io.save_or_print except [save_report, write_product]
-claim never uses io.File.add except [save_report, write_product]
-claim never uses file_changes.create except [open_shared_pipe, write_product]
-claim before write_product { Stderr.write returned :done or save_report returned _ }
+claim never uses io.write_stdout except [Destinations.send, cli.read, cli.report]
+claim never uses io.save_or_print except [Destinations.send]
+claim never uses io.File.add except [Destinations.send]
+claim never uses file_changes.create except [Destinations.send, destinations.open_shared_pipe]
+claim never uses Destinations.send except [Destinations.save_report, Destinations.write_product]
+
+claim before Destinations.write_product {
+  Stderr.write returned :done or Destinations.save_report returned _
+}
+
 claim before io.File.add(_, _) { file_changes.create returned _ }
 
 fn Options.plan(self) -> Plan {
@@ -73,128 +79,51 @@ fn timelines_of(stations: [Station]) -> List<Timeline> {
   stations.map(station => Timeline.of(station.missions))
 }
 
-// Opens the report's pipe if `out` names it too, so that one opening serves both. A named pipe's
-// reader stops when it's closed, and to open it again would wait for another reader.
-fn open_shared_pipe(out: Path?, report_file: Path?) -> io.File? {
-  (first, second) = (try report_file, try out)
-
-  // Standard output stays open anyway.
-  if is_stdout(first) or is_stdout(second) or not is_one_pipe(first, second) { return none }
-  file_changes.create(first, durable: false) catch e { fail cannot_write(:report, "{e}") }
-}
-
-fn write_report(text: Str, report_file: Path?, pipe: io.File?) {
-  if report_file is some(path) {
-    save_report(text, path, pipe) catch e { fail cannot_write(:report, "{e}") }
-  } else if Stderr.write(text) is not :done {
-    fail cannot_write(:report, none)
-  }
-}
-
-fn save_report(text: Str, path: Path, pipe: io.File?) {
-  claim if succeeds {
-    if pipe is none {
-      io.write_stdout(text) returned _ or io.save_or_print(path, _) returned _
-    } else {
-      io.File.add(_, text) returned _
-    }
-  }
-
-  if pipe is some(opened) {
-    opened.add(text)
-  } else if is_stdout(path) {
-    // On a closed pipe `save_or_print` would end the run quietly, with no word of the lost picture.
-    io.write_stdout(text)
-  } else {
-    io.save_or_print(path, add => add(text))
-  }
-}
-
-// Writes what `fill` adds in large pieces, as `save_or_print` does.
-fn add_buffered(pipe: io.File, fill: fn(fn([u8]) fails io.Error) fails io.Error) {
-  var pending = List<u8>()
-  fill(bytes => {
-    pending.extend(bytes)
-    if pending.size >= 65_536 {
-      pipe.add(pending)
-      pending.clear()
-    }
-  })
-
-  pipe.add(pending)
-}
-
-fn write_picture(image: ppm.Image, out: Path?, pipe: io.File?) {
-  if pipe is some(opened) {
-    add_buffered(opened, add => image.write(add))
-  } else {
-    io.save_or_print(out, add => image.write(add))
-  }
-}
-
-fn write_list(stations: [Station], out: Path?, pipe: io.File?) {
-  if pipe is some(opened) {
-    add_buffered(opened, add => listing.write(stations, add))
-  } else if out is some(path) and is_unknown_device(path) {
-    // `save_or_print` takes a terminal, but fails on a device such as /dev/zero.
-    var device = file_changes.create(path, durable: false)
-    listing.write(stations, bytes => device.add(bytes))
-  } else {
-    io.save_or_print(out, add => listing.write(stations, add))
-  }
-}
-
-fn write_product(
-  stations: [Station],
-  timelines: [Timeline],
-  options: Options,
-  product: Product,
-  pipe: io.File?,
-) {
-  if product is :list {
-    write_list(stations, options.out?.path(), pipe)
-  } else {
-    image = picture.draw(timelines, Columns { span: options.span }, options.row_height)
-    write_picture(image, options.out?.path(), pipe)
-  }
-}
-
 fn run(options: Options) {
   // No picture or list goes out unless the report has, to the place that was asked for.
-  claim before write_product {
+  claim before Destinations.write_product {
     if options.report is some(saved) {
-      save_report(_, saved.path()) returned _
+      Destinations.save_report(_, _, saved.path()) returned _
     } else {
       Stderr.write returned :done
     }
   }
 
-  claim before save_report(_, path, pipe) {
-    pipe is none or file_changes.create(path, _) returned _
+  claim before Destinations.save_report(to, _, path) {
+    not to.has_shared_pipe() or file_changes.create(path, _) returned _
   }
 
   // The report goes to just one of the two.
-  claim if options.report is none { save_report never called } else { Stderr.write never called }
+  claim if options.report is none {
+    Destinations.save_report never called
+  } else {
+    Stderr.write never called
+  }
+
+  // Only a report that's being saved is printed at once.
+  claim before io.write_stdout(_) {
+    options.report is not none and Destinations.save_report never returned _
+  }
 
   // However the passes arrive, each destination has been compared with their source.
   claim before io.save_or_print(out, _) {
     safeguards.clash_with_input(options.file?.path(), out, _) returned none
   }
 
-  claim before save_report(_, path) {
+  claim before Destinations.save_report(_, _, path) {
     safeguards.clash_with_input(options.file?.path(), path, _) returned none
   }
 
-  claim before write_product {
+  claim before Destinations.write_product {
     safeguards.clash_with_input(options.file?.path(), options.out?.path(), _) returned none
   }
 
   // Nothing is written in place but a pipe that -o names, or a device that takes the list.
   claim before file_changes.create(path, _) {
-    (options.out is some(out) and last is_one_pipe(path, out.path()) returned true)
+    (options.out is some(out) and last places.is_one_pipe(path, out.path()) returned true)
       or (options.disputes
         and safeguards.clash_with_input(options.file?.path(), path, _) returned none
-        and last is_unknown_device(path) returned true)
+        and last places.is_unknown_device(path) returned true)
   }
 
   // The report isn't written to a regular file that the picture or list is going to.
@@ -207,9 +136,9 @@ fn run(options: Options) {
   }
 
   // Nor does the picture or list go to the file that a saved report turned out to be in.
-  claim before write_product {
+  claim before Destinations.write_product {
     if options.report is some(saved) {
-      after save_report returned _ {
+      after Destinations.save_report returned _ {
         last safeguards.stat_output(options.out?.path(), _) returned output
           and if output is some(target) and target.kind is :file {
             last safeguards.stat_log(saved.path()) returned kept
@@ -235,7 +164,7 @@ fn run(options: Options) {
   }
 
   // What's saved in its place is that same text, so nothing is saved until the input is accepted.
-  claim before save_report(written, _) {
+  claim before Destinations.save_report(_, written, _) {
     parse returned _
       and last schedule.read returned stations
       and written == report.text(stations, timelines_of(stations))
@@ -266,11 +195,15 @@ fn run(options: Options) {
   input = read_input(plan.input) catch e { fail Failure.cannot_start("{e}") }
   stations = parse(input)
   timelines = timelines_of(stations)
-  pipe = open_shared_pipe(plan.out, plan.report)
-  write_report(report.text(stations, timelines), plan.report, pipe)
+
+  destinations = Destinations.open(plan)
+  destinations.write_report(report.text(stations, timelines))
   safeguards.check_after_report(plan)
-  write_product(stations, timelines, options, plan.product, pipe) catch e {
-    fail cannot_write(plan.product, "{e}")
+  if options.disputes {
+    destinations.write_product(add => listing.write(stations, add))
+  } else {
+    image = picture.draw(timelines, Columns { span: options.span }, options.row_height)
+    destinations.write_product(add => image.write(add))
   }
 }
 
