@@ -1,4 +1,6 @@
 // The command: reads a day's passes, reports on them, and writes their picture or their disputes.
+part proofs/main
+
 import cli
 import file_changes
 import io
@@ -37,7 +39,7 @@ Options is cli.Cli {
   row_height as "--row-height PIXELS"
 }
 
-// Apart from the help and the report, output only goes out by `write_product`, after the report.
+// Apart from the help, only `save_report` and `write_product` save or print anything.
 claim never uses files except [files.read, io.save_or_print, file_changes.create, io.File.add]
 claim never uses Stdout except [io.save_or_print, io.write_stdout, print_help, cli.read, cli.report]
 claim never uses io.write_stdout except [Destinations.send, cli.read, cli.report]
@@ -45,12 +47,13 @@ claim never uses io.save_or_print except [Destinations.send]
 claim never uses io.File.add except [Destinations.send]
 claim never uses file_changes.create except [Destinations.send, destinations.open_shared_pipe]
 claim never uses Destinations.send except [Destinations.save_report, Destinations.write_product]
+claim before io.File.add(_, _) { file_changes.create returned _ }
 
+// The report comes first, whoever calls `write_product`. The first claim in `run` adds that it went
+// to the place that was asked for, but only covers the calls that `run` makes.
 claim before Destinations.write_product {
   Stderr.write returned :done or Destinations.save_report returned _
 }
-
-claim before io.File.add(_, _) { file_changes.create returned _ }
 
 fn Options.plan(self) -> Plan {
   Plan {
@@ -79,110 +82,52 @@ fn timelines_of(stations: [Station]) -> List<Timeline> {
   stations.map(station => Timeline.of(station.missions))
 }
 
+// The terms of these claims are in proofs/main.stet, and the numbered rules are in NOTES.md.
 fn run(options: Options) {
-  // No picture or list goes out unless the report has, to the place that was asked for.
-  claim before Destinations.write_product {
-    if options.report is some(saved) {
-      Destinations.save_report(_, _, saved.path()) returned _
-    } else {
-      Stderr.write returned :done
-    }
-  }
-
-  claim before Destinations.save_report(to, _, path) {
-    not to.has_shared_pipe() or file_changes.create(path, _) returned _
-  }
-
-  // The report goes to just one of the two.
+  // Rule 12: the report comes first, and goes to just the place that was asked for.
+  claim before Destinations.write_product { has_reported(options) }
   claim if options.report is none {
     Destinations.save_report never called
   } else {
     Stderr.write never called
   }
 
-  // Only a report that's being saved is printed at once.
+  // For rule 12 too, a pipe that takes the report is the one that --report names.
+  claim before Destinations.save_report(to, _, path) {
+    if to.has_shared_pipe() { file_changes.create(path, _) returned _ }
+  }
+
+  // Only the report is printed by `write_stdout`, so a picture's closed pipe still exits with 141.
   claim before io.write_stdout(_) {
     options.report is not none and Destinations.save_report never returned _
   }
 
-  // However the passes arrive, each destination has been compared with their source.
-  claim before io.save_or_print(out, _) {
-    safeguards.clash_with_input(options.file?.path(), out, _) returned none
-  }
+  // Rule 11: saved or not, it's the same report, and none is saved until the input is accepted.
+  claim before Stderr.write(text) { is_the_report(text) }
+  claim before Destinations.save_report(_, text, _) { parse returned _ and is_the_report(text) }
 
-  claim before Destinations.save_report(_, _, path) {
-    safeguards.clash_with_input(options.file?.path(), path, _) returned none
-  }
-
-  claim before Destinations.write_product {
-    safeguards.clash_with_input(options.file?.path(), options.out?.path(), _) returned none
-  }
-
-  // Nothing is written in place but a pipe that -o names, or a device that takes the list.
-  claim before file_changes.create(path, _) {
-    (options.out is some(out) and last places.is_one_pipe(path, out.path()) returned true)
-      or (options.disputes
-        and safeguards.clash_with_input(options.file?.path(), path, _) returned none
-        and last places.is_unknown_device(path) returned true)
-  }
-
-  // The report isn't written to a regular file that the picture or list is going to.
-  claim before Stderr.write(_) {
-    last safeguards.stat_output(options.out?.path(), _) returned output
-      and if output is some(target) and target.kind is :file {
-        last safeguards.stat_log(none) returned errors
-          and not (errors is some(log) and log.is_same_file(target))
-      }
-  }
-
-  // Nor does the picture or list go to the file that a saved report turned out to be in.
+  // Rule 7: the picture shares no regular file with standard error. Nor does the picture or list
+  // share one with the report, even one that the report only made when it was saved.
+  claim before ppm.Image.write { is_apart_from(options, none) }
+  claim before Stderr.write(_) { is_apart_from(options, none) }
   claim before Destinations.write_product {
     if options.report is some(saved) {
-      after Destinations.save_report returned _ {
-        last safeguards.stat_output(options.out?.path(), _) returned output
-          and if output is some(target) and target.kind is :file {
-            last safeguards.stat_log(saved.path()) returned kept
-              and not (kept is some(log) and log.is_same_file(target))
-          }
-      }
+      after Destinations.save_report returned _ { is_apart_from(options, saved.path()) }
     }
   }
 
-  // Whatever may be written on standard error, the picture doesn't go to its regular file.
-  claim before ppm.Image.write {
-    last safeguards.stat_output(options.out?.path(), _) returned output
-      and if output is some(target) and target.kind is :file {
-        last safeguards.stat_log(none) returned errors
-          and not (errors is some(log) and log.is_same_file(target))
-      }
-  }
+  // The input is never overwritten. The first two cover each output, however it's written. The
+  // other two cover each way to open a file, whatever path it's given.
+  claim before Destinations.save_report(_, _, path) { spares_input(options, path) }
+  claim before Destinations.write_product { spares_input(options, options.out?.path()) }
+  claim before io.save_or_print(path, _) { spares_input(options, path) }
+  claim before file_changes.create(path, _) { may_open_in_place(options, path) }
 
-  // What goes to standard error is the report on the stations that were read.
-  claim before Stderr.write(written) {
-    last schedule.read returned stations
-      and written == report.text(stations, timelines_of(stations))
-  }
-
-  // What's saved in its place is that same text, so nothing is saved until the input is accepted.
-  claim before Destinations.save_report(_, written, _) {
-    parse returned _
-      and last schedule.read returned stations
-      and written == report.text(stations, timelines_of(stations))
-  }
-
-  // The picture is of those same stations, in the same order, at the size that was asked for.
-  claim before ppm.Image.write(image, _) {
-    last schedule.read returned stations
-      and image
-        == picture.draw(timelines_of(stations), Columns { span: options.span }, options.row_height)
-  }
-
-  // So is the list.
-  claim before listing.write(listed, _) {
-    last schedule.read returned stations and listed == stations
-  }
-
+  // The run writes the picture or the list, as it was asked to, of the passes that it was given. So
+  // what the other modules claim, such as rules 1 to 5 and 8 to 10, holds of what goes out.
   claim before schedule.read(text) { last read_input returned input and text.bytes == input }
+  claim before ppm.Image.write(image, _) { is_the_picture(options, image) }
+  claim before listing.write(listed, _) { are_the_stations(listed) }
   claim if options.disputes {
     ppm.Image.write never called and if succeeds { listing.write returned _ }
   } else {
