@@ -1,6 +1,8 @@
 // Decides which spellings are the same station or mission.
 import unicode
 
+pub type Name = Text where not is_blank(it), "can't be blank"
+
 const dot_above = '\u{307}'
 
 // Names are the same if their keys are, and are listed in the order of their keys.

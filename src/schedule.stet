@@ -1,41 +1,35 @@
-// Reads a day's requests and grants from CSV, and groups them by station and mission.
+// Groups a day's requests and grants by station and mission.
 part proofs/schedule
 
 import csv
 import ./day { Interval }
 import ./names
+import ./pass { Kind, Pass }
+import ./reading { next_pass, passes_read }
+import ./rows { Rows }
 
 pub data Mission { name: Text, requests: List<Interval> = [], grants: List<Interval> = [] }
 pub data Station { name: Text, missions: List<Mission> }
 
-pub data Invalid { line: Int, message: Text }
-
-pub type Kind = request | grant
-type Name = Text where not names.is_blank(it), "can't be blank"
-
-data Row { station: Name, mission: Name, kind: Text, start: Int, end: Int }
-Row is csv.Csv
-
-// A row that has been checked.
-pub data Pass { station: Text, mission: Text, kind: Kind, interval: Interval }
-
-// Returns the stations, and each one's missions, in order of name.
+// Returns the stations of this CSV, and each one's missions, in order of name. Each pass is grouped
+// as soon as it's read, so that no list of them all is kept.
 pub fn read(text: Str) -> List<Station> {
   claim if succeeds { groups(result, passes_read()) }
 
-  group_rows(text) catch e {
-    match e {
-      csv.ParseError(error) => {
-        check_quotes_up_to(text, error.line)
-        fail Invalid { line: error.line, message: "{error.kind.message()}" }
-      }
-      Invalid(error) => fail error
-    }
-  }
-}
+  // The text is read to its end, and every row but the header goes through `next_pass`.
+  claim if succeeds { last next_pass returned none }
+  claim if succeeds { csv.Reader.next.calls.size == 1 + next_pass.calls.size }
 
-// The passes that the call has read so far, in order.
-pub spec fn passes_read() -> [Pass] { next_pass.calls.filter_map(call => call.result else none) }
+  var rows = Rows.of(text), grouping = Grouping {}
+  while next_pass(edit rows) is some(pass) {
+    invariant grouping.passes == passes_read()
+    invariant csv.Reader.next.calls.size == 1 + next_pass.calls.size
+
+    grouping.add(pass)
+  }
+
+  grouping.stations()
+}
 
 // The stations hold just these passes, each under its own station, mission and kind.
 pub spec fn groups(stations: [Station], passes: [Pass]) -> Bool {
@@ -95,11 +89,11 @@ spec fn has_its_passes(mission: Mission, station: Text?, passes: [Pass]) -> Bool
 spec fn intervals_of(passes: [Pass], station: Text?, mission: Text?, kind: Kind) -> [Interval] {
   opaque
 
-  passes.filter(pass => pass.is_of(station, mission, kind)).map(pass => pass.interval)
+  passes.filter(pass => is_pass_of(pass, station, mission, kind)).map(pass => pass.interval)
 }
 
-pub spec fn Pass.is_of(self, station: Text?, mission: Text?, kind: Kind) -> Bool {
-  key_of(@station) == station and key_of(@mission) == mission and @kind == kind
+pub spec fn is_pass_of(pass: Pass, station: Text?, mission: Text?, kind: Kind) -> Bool {
+  key_of(pass.station) == station and key_of(pass.mission) == mission and pass.kind == kind
 }
 
 // Names with the same key are the same station or mission.
@@ -111,90 +105,6 @@ pub spec fn key_of(name: Str) -> Text? {
 
 // This is optional so that claims needn't show that `names.key` returns.
 fn known_key(name: Str) -> Text? { names.key(name) }
-
-fn group_rows(text: Str) -> List<Station> {
-  claim if succeeds { groups(result, passes_read()) }
-
-  // The text is read to its end, and every row but the header goes through `next_pass`.
-  claim if succeeds { last next_pass returned none }
-  claim if succeeds { csv.Reader.next.calls.size == 1 + next_pass.calls.size }
-
-  var reader = csv.named_reader(text, ','), grouping = Grouping {}
-  header_line = reader.line
-  check_quotes(reader.names, header_line)
-  while next_pass(edit reader, header_line) is some(pass) {
-    invariant grouping.passes == passes_read()
-    invariant csv.Reader.next.calls.size == 1 + next_pass.calls.size
-
-    grouping.add(pass)
-  }
-
-  grouping.stations()
-}
-
-fn next_pass(edit reader: csv.Reader, header_line: Int) -> Pass? {
-  // No row is skipped, and a pass has just what its row says.
-  claim csv.Reader.next.calls.size == 1
-  claim if succeeds and result is none { csv.Reader.next returned false }
-  claim if succeeds and result is some(pass) {
-    last csv.Reader.decode<Row> returned row and row.spells(pass)
-  }
-
-  if not reader.next() { return none }
-  check_quotes(reader.row, reader.line)
-  row = reader.decode<Row>(csv.RecordOptions { trim_cells: true }) catch e {
-    // A missing or repeated heading only comes to light here, but it's the header's mistake.
-    line = if has_one_heading(reader.names, e.column) { e.line } else { header_line }
-    fail Invalid { line, message: "{e.column}: {e.message}" }
-  }
-
-  kind = Kind.from_name(row.kind)
-    else fail Invalid { line: reader.line, message: "kind: must be request or grant" }
-  if row.end < row.start {
-    fail Invalid { line: reader.line, message: "the end is before the start" }
-  }
-
-  interval = Interval { start: row.start, end: row.end }
-  Pass { station: row.station, mission: row.mission, kind, interval }
-}
-
-// Two stray quotes, such as ditto marks, are valid CSV for one cell that holds all between them.
-fn check_quotes(cells: [Text], line: Int) {
-  if cells.any(cell => may_hold_a_pass(cell)) {
-    fail Invalid { line, message: "a quote may have swallowed a pass" }
-  }
-}
-
-fn may_hold_a_pass(cell: Str) -> Bool {
-  if not cell.has('\n') { return false }
-
-  pieces = cell.replace("\r\n", ",").replace("\n", ",")
-  pieces.split(',').any(piece => Kind.from_name(piece.trim_chars(padding)) is not none)
-}
-
-// Stray quotes in different columns leave a row of the wrong length, which only a reader with no
-// header will show.
-fn check_quotes_up_to(text: Str, last_line: Int) {
-  var reader = csv.reader(text, ',')
-  while (reader.next() catch _ { false }) and reader.line <= last_line {
-    check_quotes(reader.row, reader.line)
-  }
-}
-
-// What `trim_cells` ignores around a cell or a heading.
-const padding = ascii_set(" \t")
-
-fn has_one_heading(headings: [Text], column: Str) -> Bool {
-  headings.count(heading => heading.trim_chars(padding) == column.trim_chars(padding)) == 1
-}
-
-spec fn Row.spells(self, pass: Pass) -> Bool {
-  @station == pass.station
-    and @mission == pass.mission
-    and @kind == pass.kind.name
-    and @start == pass.interval.start
-    and @end == pass.interval.end
-}
 
 // A station while it's being read, with its missions under their names' keys.
 type Draft { name: Text, missions: Map<Text, Mission> = Map() }
@@ -282,7 +192,7 @@ fn Grouping.add(edit self, pass: Pass) {
     }
   } by {
     one_more_pass(old @passes, pass, station_key, mission_key, kind)
-    added = if pass.is_of(station_key, mission_key, kind) { [pass.interval] } else { [] }
+    added = if is_pass_of(pass, station_key, mission_key, kind) { [pass.interval] } else { [] }
     prove filed(@drafts, station_key, mission_key, kind)
       == filed(old @drafts, station_key, mission_key, kind) + added
   }
@@ -293,7 +203,7 @@ fn Grouping.stations(self) -> List<Station> {
 
   keys = sorted_keys(@drafts)
   stations = keys.map(key => @drafts[key].station())
-  proof listing_groups(self, keys, stations)
+  proof drafts_give_groups(self, keys, stations)
   stations
 }
 

@@ -184,7 +184,7 @@ test "of all characters, just the invisible ones are ignored, and just white spa
     key = names.key("a{char}b")
     if key == "ab" { ignored.push(code) }
     if key == "a b" { spaced.push(code) }
-    if Name.of("{char}") is none { blank.push(code) }
+    if names.Name.of("{char}") is none { blank.push(code) }
   }
 
   expect ignored == invisible

@@ -2,7 +2,8 @@
 part proofs/timeline
 
 import ./day { Interval, Stretch }
-import ./schedule { Kind, Mission, Pass, Station, groups, key_of }
+import ./pass { Kind, Pass }
+import ./schedule { Mission, Station, groups, key_of }
 import ./seconds { Seconds, covers, depth }
 
 spec fn is_during(passes: [Interval], second: Int) -> Bool {

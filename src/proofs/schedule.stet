@@ -4,7 +4,7 @@ part of schedule
 proof fn one_more_pass(passes: [Pass], pass: Pass, station: Text, mission: Text, kind: Kind) {
   claim intervals_of(passes + [pass], station, mission, kind)
     == intervals_of(passes, station, mission, kind)
-      + if pass.is_of(station, mission, kind) { [pass.interval] } else { [] }
+      + if is_pass_of(pass, station, mission, kind) { [pass.interval] } else { [] }
 }
 
 spec fn lists_keys<T: Any>(keys: [Text], map: Map<Text, T>) -> Bool {
@@ -27,7 +27,8 @@ spec fn Draft.is_listed_as(self, station: Station) -> Bool {
     }
 }
 
-proof fn listing_groups(grouping: Grouping, keys: [Text], stations: [Station]) {
+// One station for each draft holds just the passes that were added.
+proof fn drafts_give_groups(grouping: Grouping, keys: [Text], stations: [Station]) {
   require lists_keys(keys, grouping.drafts), stations.size == keys.size
   require every at, station in stations {
     grouping.drafts.get(keys[at]) is some(draft) and draft.is_listed_as(station)
@@ -69,7 +70,8 @@ pub proof fn station_has_its_passes(
 
   claim every mission in station.missions {
     (any request in mission.requests { request.has(second) }) == any pass in passes {
-      pass.is_of(key_of(station.name), key_of(mission.name), :request) and pass.interval.has(second)
+      is_pass_of(pass, key_of(station.name), key_of(mission.name), :request)
+        and pass.interval.has(second)
     }
   } by {
     intervals_cover(passes, key_of(station.name), key_of(mission.name), :request, second)
@@ -77,7 +79,8 @@ pub proof fn station_has_its_passes(
 
   claim every mission in station.missions {
     (any grant in mission.grants { grant.has(second) }) == any pass in passes {
-      pass.is_of(key_of(station.name), key_of(mission.name), :grant) and pass.interval.has(second)
+      is_pass_of(pass, key_of(station.name), key_of(mission.name), :grant)
+        and pass.interval.has(second)
     }
   } by {
     intervals_cover(passes, key_of(station.name), key_of(mission.name), :grant, second)
@@ -87,6 +90,6 @@ pub proof fn station_has_its_passes(
 proof fn intervals_cover(passes: [Pass], station: Text?, mission: Text?, kind: Kind, second: Int) {
   claim (any interval in intervals_of(passes, station, mission, kind) { interval.has(second) })
     == any pass in passes {
-      pass.is_of(station, mission, kind) and pass.interval.has(second)
+      is_pass_of(pass, station, mission, kind) and pass.interval.has(second)
     }
 }
