@@ -199,10 +199,9 @@ fn stakes_of(mission: Mission, at: Size) -> List<Stake> {
 
   requested = timeline.seconds_of(mission.requests)
   granted = timeline.seconds_of(mission.grants)
-  unrequested = granted.without(requested)
   stakes_in(requested.without(granted), at, :only_requested)
-    + stakes_in(unrequested, at, :only_granted)
-    + stakes_in(granted.without(unrequested), at, :both)
+    + stakes_in(granted.without(requested), at, :only_granted)
+    + stakes_in(granted.shared_with(requested), at, :both)
 }
 
 fn stakes_in(set: Seconds, mission: Size, stance: Stance) -> List<Stake> {

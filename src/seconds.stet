@@ -106,6 +106,14 @@ pub fn Seconds.in_several(stretches: [Stretch]) -> Seconds {
   Seconds.in_any(shared)
 }
 
+// Returns the seconds that are in `other` too.
+pub fn Seconds.shared_with(self, other: Seconds) -> Seconds {
+  claim every second: Int { result.has(second) == (@has(second) and other.has(second)) }
+
+  // A set has each of its seconds in just one stretch, so a second that's in two is in both sets.
+  Seconds.in_several(@stretches + other.stretches)
+}
+
 // Returns the seconds that aren't in `other`.
 pub fn Seconds.without(self, other: Seconds) -> Seconds {
   claim every second: Int {

@@ -25,3 +25,11 @@ test "taking seconds away can split a stretch, up to the ends of the day" {
   expect whole.without(middle).stretches == stretches([(0, 1), (86_399, 86_400)])
   expect middle.without(whole).size() == 0
 }
+
+test "two sets share the seconds that are in both, and none where they only touch" {
+  one = Seconds.in_any(stretches([(0, 10), (20, 30), (40, 86_400)]))
+  other = Seconds.in_any(stretches([(10, 20), (25, 50), (60, 70)]))
+  expect one.shared_with(other).stretches == stretches([(25, 30), (40, 50), (60, 70)])
+  expect one.shared_with(one).stretches == one.stretches
+  expect one.shared_with(Seconds.in_any([])).size() == 0
+}

@@ -41,33 +41,33 @@ pub fn Timeline.of(missions: [Mission]) -> Timeline {
   }
 
   // Each mission's own passes are merged first, so that it can't contest or double-book itself.
-  var requests = List<Stretch>(), grants = List<Stretch>(), bookings = List<Stretch>()
+  var requests = List<Stretch>(), grants = List<Stretch>(), requested_grants = List<Stretch>()
   for at, next in missions {
     invariant every second: Int {
       depth(requests, second) == missions[..at].count(mission => wants(mission, second))
     }
 
     invariant every second: Int {
-      covers(grants, second)
+      covers(requested_grants, second)
         == any mission in missions[..at] { wants(mission, second) and holds(mission, second) }
     }
 
     invariant every second: Int {
-      depth(bookings, second) == missions[..at].count(mission => holds(mission, second))
+      depth(grants, second) == missions[..at].count(mission => holds(mission, second))
     }
 
     wanted = seconds_of(next.requests)
-    booked = seconds_of(next.grants)
+    held = seconds_of(next.grants)
     requests.extend(wanted.stretches)
-    grants.extend(booked.without(booked.without(wanted)).stretches)
-    bookings.extend(booked.stretches)
+    grants.extend(held.stretches)
+    requested_grants.extend(held.shared_with(wanted).stretches)
   }
 
   Timeline {
     requested: Seconds.in_any(requests),
-    granted: Seconds.in_any(grants),
+    granted: Seconds.in_any(requested_grants),
     contested: Seconds.in_several(requests),
-    double_booked: Seconds.in_several(bookings),
+    double_booked: Seconds.in_several(grants),
   }
 }
 
