@@ -4,8 +4,8 @@ part proofs/listing
 import printf { replace_control_chars }
 import ./disputes { Dispute, Part, Party, Sweep, are_entries }
 import ./names
-import ./report
 import ./schedule { Station, has_no_repeat }
+import ./wording { where_and_when }
 
 // Each entry goes out as soon as it's found, so a huge list takes no more memory than a short one.
 pub fn write<E>(stations: [Station], add: fn([u8]) fails E) {
@@ -56,8 +56,8 @@ spec fn found_at(station: Station) -> [Counted] {
 
 fn entry(station: Station, dispute: Dispute) -> Text {
   Dispute { stretch, outcome, parties } = dispute
-  var out = "{replace_control_chars(station.name)} [{stretch.start}, {stretch.end}), "
-  out.add("from {report.clock(stretch.start)}, {stretch.length()} s: {outcome.label}\n")
+  var out = where_and_when(station.name, stretch)
+  out.add(", {stretch.length()} s: {outcome.label}\n")
   for party in parties {
     name = station.missions[party.mission].name
     out.add("  {replace_control_chars(name)}: {party.part.label}\n")

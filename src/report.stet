@@ -5,6 +5,7 @@ import ./day { Stretch }
 import ./names
 import ./schedule { Station }
 import ./timeline { Timeline }
+import ./wording { where_and_when }
 
 // `timelines` has one for each station.
 pub fn text(stations: [Station], timelines: [Timeline]) -> Text {
@@ -153,8 +154,7 @@ fn Finding.line(self) -> Text {
     "    {replace_control_chars(@station)} [{@stretch.start}, {@stretch.end})"
   )
 
-  Stretch { start, end } = @stretch
-  "    {replace_control_chars(@station)} [{start}, {end}), from {clock(start)}\n"
+  "    {where_and_when(@station, @stretch)}\n"
 }
 
 fn double_bookings(stations: [Station], timelines: [Timeline]) -> Text {
@@ -183,8 +183,4 @@ fn outside_the_day(stations: [Station]) -> Text {
 
   if count == 0 { return "" }
   "\nLeft out {count.with_noun("pass", "passes")} wholly outside the day, which is [0, {day.length}).\n"
-}
-
-pub fn clock(second: day.Second) -> Text {
-  [second / 3600, second / 60 % 60, second % 60].map(part => part.zero_pad(2)).join(":")
 }
