@@ -44,10 +44,11 @@ claim never uses files except [files.read, io.save_or_print, file_changes.create
 claim never uses Stdout except [io.save_or_print, io.write_stdout, print_help, cli.read, cli.report]
 claim never uses io.write_stdout except [Destinations.send, cli.read, cli.report]
 claim never uses io.save_or_print except [Destinations.send]
-claim never uses io.File.add except [Destinations.send]
+claim never uses io.File.add except [destinations.write_in_place]
+claim never uses destinations.write_in_place except [Destinations.send]
 claim never uses file_changes.create except [Destinations.send, destinations.open_shared_pipe]
 claim never uses Destinations.send except [Destinations.save_report, Destinations.write_product]
-claim before io.File.add(_, _) { file_changes.create returned _ }
+claim before destinations.write_in_place { file_changes.create returned _ }
 
 // The report comes first, whoever calls `write_product`. The first claim in `run` adds that it went
 // to the place that was asked for, but only covers the calls that `run` makes.
