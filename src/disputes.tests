@@ -1,12 +1,4 @@
-import ./day { Interval }
-
-fn mission(requests: [(Int, Int)], grants: [(Int, Int)] = []) -> Mission {
-  Mission {
-    name: "Aqua",
-    requests: requests.map(((start, end)) => Interval { start, end }),
-    grants: grants.map(((start, end)) => Interval { start, end }),
-  }
-}
+import ./helpers { mission }
 
 // Each dispute as a line, with the missions' positions for their names.
 fn found(missions: [Mission]) -> List<Text> {

@@ -1,13 +1,6 @@
 import ./day { Interval }
+import ./helpers { mission }
 import ./schedule { Mission }
-
-fn mission(request: (Int, Int), grant: (Int, Int) = (0, 0)) -> Mission {
-  Mission {
-    name: "Aqua",
-    requests: [Interval { start: request.0, end: request.1 }],
-    grants: [Interval { start: grant.0, end: grant.1 }],
-  }
-}
 
 // The color as CSS writes it.
 fn hex(color: Rgb) -> Text {
@@ -15,7 +8,7 @@ fn hex(color: Rgb) -> Text {
 }
 
 test "each second of a pixel is counted in one color" {
-  timeline = Timeline.of([mission((10, 100), (20, 70)), mission((50, 120))])
+  timeline = Timeline.of([mission([(10, 100)], [(20, 70)]), mission([(50, 120)])])
   expect tally(Layers.of(timeline), Columns { span: 60 })[..3] == [
     Tally { requested: 10, granted: 30, contested: 10 },
     Tally { requested: 20, contested: 40 },
@@ -24,25 +17,25 @@ test "each second of a pixel is counted in one color" {
 }
 
 test "a pixel that's covered whole has just that color" {
-  timeline = Timeline.of([mission((60, 240), (120, 240)), mission((180, 240))])
+  timeline = Timeline.of([mission([(60, 240)], [(120, 240)]), mission([(180, 240)])])
   expect colors(timeline, Columns { span: 60 })[..5].map(hex)
     == ["141b26", "3f6fb5", "9be8c8", "ff4a1c", "141b26"]
 }
 
 test "a pixel mixes its colors by their shares" {
-  timeline = Timeline.of([mission((0, 60)), mission((30, 90))])
+  timeline = Timeline.of([mission([(0, 60)]), mission([(30, 90)])])
   expect colors(timeline, Columns { span: 60 })[..2].map(hex)
     == [hex(requested.mix(contested, 0.5)), hex(idle.mix(requested, 0.5))]
 }
 
 test "a short last column is shaded by its own length" {
-  timeline = Timeline.of([mission((86_399, 90_000))])
+  timeline = Timeline.of([mission([(86_399, 90_000)])])
   expect colors(timeline, Columns { span: 86_399 }).map(hex) == ["141b26", "3f6fb5"]
 }
 
 test "a whole day of single seconds adds up exactly in one pixel" {
   requests = List.filled_by(43_200, i => Interval { start: 2 * i, end: 2 * i + 1 })
-  timeline = Timeline.of([Mission { name: "Aqua", requests }, mission((0, 86_400))])
+  timeline = Timeline.of([Mission { name: "Aqua", requests }, mission([(0, 86_400)])])
   expect tally(Layers.of(timeline), Columns { span: 86_400 })
     == [Tally { requested: 43_200, contested: 43_200 }]
 }

@@ -1,10 +1,4 @@
-fn passes(pairs: [(Int, Int)]) -> List<Interval> {
-  pairs.map(((start, end)) => Interval { start, end })
-}
-
-fn mission(requests: [(Int, Int)], grants: [(Int, Int)] = []) -> Mission {
-  Mission { name: "Aqua", requests: passes(requests), grants: passes(grants) }
-}
+import ./helpers { mission }
 
 fn pairs(set: Seconds) -> List<(Int, Int)> {
   set.stretches.map(stretch => (Int(stretch.start), Int(stretch.end)))
