@@ -3,24 +3,31 @@ import server/scenarios {
   CommandResult, check_all_or_nothing, check_concurrent, main_host, read_file, read_file_bytes,
   run_command, write_file,
 }
+import ./helpers { header, one_dispute, two_stations }
 import ./model
 
-const header = "station,mission,kind,start,end\n"
-
-// With columns of six hours, Kiruna is requested, contested and then idle, and Troll ends granted.
-const passes = header + """
-  Troll,Aqua,request,64800,90000
-  Troll,Aqua,grant,64800,86400
-  Kiruna,Aqua,request,0,43200
-  Kiruna,Terra,request,21600,43200
-  """
-
+// Runs the scene on a machine whose day.csv holds `two_stations`.
 fn with_tool(scene: fn()) {
-  scenarios.run(main, autostart: false, files: [("day.csv", passes)], scene)
+  scenarios.run(main, autostart: false, files: [("day.csv", two_stations)], scene)
 }
 
 fn refusal(exit_code: Int, message: Str) -> CommandResult {
   CommandResult { exit_code, stderr: "contention: {message}\n" }
+}
+
+// Returns the report on these rows, which have to be accepted.
+fn report_on(rows: Str) -> Text {
+  result = run_command("-o day.ppm", input: header + rows)
+  expect result.exit_code == 0 and result.stdout == ""
+  result.stderr
+}
+
+// Returns the list for this input, in which all granted time has to have been requested.
+fn list_if_all_requested(input: Str) -> Text {
+  result = run_command("--disputes", input: input)
+  expect result.exit_code == 0
+  expect result.stderr.ends_with("All of the day's granted time was requested.\n")
+  result.stdout
 }
 
 test "the picture has a row for each station and a column for each span" with scenarios {
@@ -78,13 +85,6 @@ test "time that wasn't requested is reported, and isn't drawn" with scenarios {
   })
 }
 
-// Returns the report on these rows, which have to be accepted.
-fn report_on(rows: Str) -> Text {
-  result = run_command("-o day.ppm", input: header + rows)
-  expect result.exit_code == 0 and result.stdout == ""
-  result.stderr
-}
-
 test "a pasted station's name doesn't hide a contest" with scenarios {
   with_tool(() => {
     expect report_on("Punta Arenas,Aqua,request,0,600\nPunta\u{a0}Arenas,Terra,request,300,900\n")
@@ -119,7 +119,7 @@ test "an accent on a dotless i doesn't hide a contest" with scenarios {
     Rio Grande,Aura,request,0,600
     """
   with_tool(() => {
-    expect list_for(header + rows) == """
+    expect list_if_all_requested(header + rows) == """
       Río Grande [0, 600), from 00:00:00, 600 s: open
         Aqua: waiting
         Terra: waiting
@@ -140,7 +140,7 @@ test "a mission isn't blamed for the kind of i under its accent" with scenarios 
     Troll,Terra,request,200,700
     """
   with_tool(() => {
-    expect list_for(header + rows) == """
+    expect list_if_all_requested(header + rows) == """
       Troll [200, 600), from 00:03:20, 400 s: settled
         Período: won
         Terra: lost
@@ -164,7 +164,7 @@ test "a name with an accent on any i is ordered as with a plain one" with scenar
     Vı\u{323}nh,Terra,grant,30,90
     """
   with_tool(() => {
-    expect list_for(header + rows) == """
+    expect list_if_all_requested(header + rows) == """
       North Pole [0, 10), from 00:00:00, 10 s: open
         Aqua: waiting
         Terra: waiting
@@ -321,14 +321,7 @@ test "the narrowest spans and the tallest rows match the model" with scenarios {
   expect_model(model.busy_day(1), span, row_height)
 }
 
-const one_dispute = header + """
-  Troll,Terra,request,300,900
-  Troll,Aqua,request,0,600
-  Troll,Aqua,grant,0,600
-  Troll,Terra,grant,600,900
-  """
-
-const its_list = """
+const one_dispute_list = """
   Troll [300, 600), from 00:05:00, 300 s: settled
     Aqua: won
     Terra: lost
@@ -346,10 +339,10 @@ test "the list takes the picture's place, and the report stays the same" with sc
 
     size = each("", "--span 7001 --row-height 1")
     expect run_command("--disputes {size}", input: one_dispute)
-      == CommandResult { stdout: its_list, stderr: report }
+      == CommandResult { stdout: one_dispute_list, stderr: report }
     expect run_command("--disputes {size} -o day.txt", input: one_dispute)
       == CommandResult { stderr: report }
-    expect read_file("day.txt") == its_list
+    expect read_file("day.txt") == one_dispute_list
   })
 }
 
@@ -357,7 +350,7 @@ test "the list can't overwrite the input" with scenarios {
   with_tool(() => {
     expect run_command("day.csv --disputes -o day.csv")
       == refusal(2, "the list would overwrite the input")
-    expect read_file("day.csv") == passes
+    expect read_file("day.csv") == two_stations
   })
 }
 
@@ -455,14 +448,6 @@ test "stray quotes in different columns are blamed, unless an earlier row is wro
   })
 }
 
-// Returns the list for this input, in which all granted time has to have been requested.
-fn list_for(input: Str) -> Text {
-  result = run_command("--disputes", input: input)
-  expect result.exit_code == 0
-  expect result.stderr.ends_with("All of the day's granted time was requested.\n")
-  result.stdout
-}
-
 test "other notes of several lines are accepted" with scenarios {
   input = """
     {noted_header}
@@ -474,7 +459,7 @@ test "other notes of several lines are accepted" with scenarios {
 
     """
   with_tool(() => {
-    expect list_for(input) == """
+    expect list_if_all_requested(input) == """
       Troll [300, 600), from 00:05:00, 300 s: settled
         Aqua: lost
         Terra: won
@@ -534,7 +519,7 @@ test "the picture can't overwrite the input" with scenarios {
   with_tool(() => {
     expect run_command("day.csv -o ./day.csv")
       == refusal(2, "the picture would overwrite the input")
-    expect read_file("day.csv") == passes
+    expect read_file("day.csv") == two_stations
   })
 }
 
@@ -551,7 +536,7 @@ test "a picture or list that can't be saved is an error" with scenarios {
     // The code is the same whatever is in the way, and wherever the passes come from.
     out = each_blocked_path()
     (option, product) = each(("", "picture"), ("--disputes", "list"))
-    result = run_command("{each("day.csv", "")} {option} -o {out}", input: passes)
+    result = run_command("{each("day.csv", "")} {option} -o {out}", input: two_stations)
     expect result.exit_code == 3
     expect result.stderr.contains("contention: can't write the {product}: ")
   })
@@ -687,7 +672,7 @@ test "the report can't overwrite the input" with scenarios {
   with_tool(() => {
     expect run_command("day.csv {each("-o day.ppm", "--disputes")} --report ./day.csv")
       == refusal(2, "the report would overwrite the input")
-    expect read_file("day.csv") == passes and read_file_bytes("day.ppm") is none
+    expect read_file("day.csv") == two_stations and read_file_bytes("day.ppm") is none
   })
 }
 
@@ -794,7 +779,7 @@ test "two runs that save the same report don't mix" with scenarios {
 
 // Changes one byte of a valid input, or cuts the input off there.
 test "damaged input is drawn or refused" (position: u16, new_byte: u8?) with scenarios {
-  var input = copy passes.bytes
+  var input = copy two_stations.bytes
   at = Int(position) % input.size
   if new_byte is some(byte) { input[at] = byte } else { input.truncate(at) }
   with_tool(() => {

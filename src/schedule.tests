@@ -1,12 +1,6 @@
 import random
 import unicode
-
-const header = "station,mission,kind,start,end\n"
-
-fn refusal(text: Str) -> Text {
-  _ = read(text) catch e { return "line {e.line}: {e.message}" }
-  "accepted"
-}
+import ./helpers { header, mistake_in }
 
 test "passes are grouped by station and mission, in order of name" {
   rows = "Troll,Terra,grant,5,9\nKiruna,Terra,request,-3,4\nTroll,Aqua,request,1,2\nTroll,Terra,request,7,7"
@@ -50,22 +44,22 @@ test "a line that starts with # is a pass" {
 }
 
 test "extra headings that differ in their spaces aren't repeats" {
-  expect refusal("station,mission,kind,start,end,note, note\na,b,grant,0,1,,\n") == "accepted"
-  expect refusal("station,mission,kind,start,end,note,note\na,b,grant,0,1,,\n")
+  expect mistake_in("station,mission,kind,start,end,note, note\na,b,grant,0,1,,\n") == "accepted"
+  expect mistake_in("station,mission,kind,start,end,note,note\na,b,grant,0,1,,\n")
     .starts_with("line 1: ")
 }
 
 test "a mistake is refused with its line" {
-  expect refusal(header + "a,b,grant,0,1\n\na,b,grant,2,1\n")
+  expect mistake_in(header + "a,b,grant,0,1\n\na,b,grant,2,1\n")
     == "line 4: the end is before the start"
-  expect refusal(header + "a,b,booked,0,1\n") == "line 2: kind: must be request or grant"
-  expect refusal(header + "a,b,grant,0.5,1\n") == "line 2: start: must be a whole number"
-  expect refusal(header + "a,b,grant,0,99999999999999999999\n")
+  expect mistake_in(header + "a,b,booked,0,1\n") == "line 2: kind: must be request or grant"
+  expect mistake_in(header + "a,b,grant,0.5,1\n") == "line 2: start: must be a whole number"
+  expect mistake_in(header + "a,b,grant,0,99999999999999999999\n")
     == "line 2: end: must be a whole number"
-  expect refusal(header + "a, ,grant,0,1\n") == "line 2: mission: can't be blank"
-  expect refusal(header + "a,b,grant,0\n")
+  expect mistake_in(header + "a, ,grant,0,1\n") == "line 2: mission: can't be blank"
+  expect mistake_in(header + "a,b,grant,0\n")
     == "line 2: a row has a different number of cells than the header"
-  expect refusal("station,kind,start,end\na,grant,0,1\n")
+  expect mistake_in("station,kind,start,end\na,grant,0,1\n")
     == "line 1: mission: there's no column with this name"
 }
 
@@ -258,8 +252,8 @@ test "pasting names changes neither how passes are grouped nor their order" (see
 test "a name of just white space and invisible characters is refused" (seed: Int) {
   var rng = random.new(seed)
   name = pasted("", edit rng)
-  expect refusal(header + "\"{name}\",b,grant,0,1\n") == "line 2: station: can't be blank"
-  expect refusal(header + "a,\"{name}\",grant,0,1\n") == "line 2: mission: can't be blank"
+  expect mistake_in(header + "\"{name}\",b,grant,0,1\n") == "line 2: station: can't be blank"
+  expect mistake_in(header + "a,\"{name}\",grant,0,1\n") == "line 2: mission: can't be blank"
 }
 
 type Column = station | mission | kind | start | end
@@ -292,7 +286,7 @@ test "a mistake in any column is blamed on the line that has it" (
   line = if slip is :bad_cell { above + below + 2 } else { above + 1 }
 
   // The message has the heading as it was written, with any spaces.
-  parts = refusal(text).split(':').map(part => "{part.trim()}")
+  parts = mistake_in(text).split(':').map(part => "{part.trim()}")
   expect parts[..2] == ["line {line}", "{column.name}"]
 }
 
@@ -326,10 +320,10 @@ test "wherever two ditto marks stand, no pass is lost without a word" (seed: Int
 
       has_lost_a_kind = cells[first + 1..last].any(cell => Kind.from_name(cell.trim()) is not none)
       if has_lost_a_kind and first / width != last / width {
-        expect refusal(text) == "line {first / width + 1}: a quote may have swallowed a pass"
+        expect mistake_in(text) == "line {first / width + 1}: a quote may have swallowed a pass"
       } else {
         // The marks have still joined some cells, or taken the place of a kind.
-        expect refusal(text) != "accepted" and not refusal(text).contains("swallowed")
+        expect mistake_in(text) != "accepted" and not mistake_in(text).contains("swallowed")
       }
     }
   }
@@ -338,7 +332,7 @@ test "wherever two ditto marks stand, no pass is lost without a word" (seed: Int
 test "a cell is only suspect if it has a line break, and a piece that's just a kind" {
   noted = "station,mission,kind,start,end,note\n"
   for note in ["grant\n", "\ngrant", "a\r\n \trequest\t \r\nb", "a\nb,grant,c", "grant,a\nb"] {
-    expect refusal(noted + "a,b,grant,0,1,\"{note}\"")
+    expect mistake_in(noted + "a,b,grant,0,1,\"{note}\"")
       == "line 2: a quote may have swallowed a pass"
   }
 
@@ -355,21 +349,22 @@ test "a cell is only suspect if it has a line break, and a piece that's just a k
     "\u{feff}grant\na",
     "a\n\"\"grant\"\"",
   ] {
-    expect refusal(noted + "a,b,grant,0,1,\"{note}\"") == "accepted"
+    expect mistake_in(noted + "a,b,grant,0,1,\"{note}\"") == "accepted"
   }
 }
 
 test "a name is refused if a line break makes it look like a swallowed pass" {
-  expect refusal(header + "Land grant,b,grant,0,1\n") == "accepted"
-  expect refusal(header + "\"Land\ngrant\",b,grant,0,1\n")
+  expect mistake_in(header + "Land grant,b,grant,0,1\n") == "accepted"
+  expect mistake_in(header + "\"Land\ngrant\",b,grant,0,1\n")
     == "line 2: a quote may have swallowed a pass"
 }
 
 test "a swallowed pass is blamed for its row's other mistakes, but not for an earlier row's" {
   swallowing = "a,\"\ngrant\",booked,2,1\n"
-  expect refusal(header + swallowing) == "line 2: a quote may have swallowed a pass"
-  expect refusal("a,a,\"\ngrant\"\n") == "line 1: a quote may have swallowed a pass"
-  expect refusal(header + "a,b,grant,2,1\n" + swallowing) == "line 2: the end is before the start"
-  expect refusal(header + "a,b,grant,0\n" + swallowing)
+  expect mistake_in(header + swallowing) == "line 2: a quote may have swallowed a pass"
+  expect mistake_in("a,a,\"\ngrant\"\n") == "line 1: a quote may have swallowed a pass"
+  expect mistake_in(header + "a,b,grant,2,1\n" + swallowing)
+    == "line 2: the end is before the start"
+  expect mistake_in(header + "a,b,grant,0\n" + swallowing)
     == "line 2: a row has a different number of cells than the header"
 }
