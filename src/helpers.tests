@@ -1,4 +1,5 @@
 // What the tests of several modules share. Those that run the whole command also use main.tests.
+import random
 import ./day { Interval }
 import ./schedule { Mission }
 
@@ -33,4 +34,13 @@ pub fn mission(requests: [(Int, Int)], grants: [(Int, Int)] = []) -> Mission {
 
 fn intervals(pairs: [(Int, Int)]) -> List<Interval> {
   pairs.map(((start, end)) => Interval { start, end })
+}
+
+pub fn char_of(code: Int) -> Char { Char.of(u32(code)) else panic("it isn't a character") }
+
+// Returns up to two of these characters.
+pub fn some_of(codes: [Int], edit rng: random.Rng) -> Text {
+  var text = ""
+  for _ in 0..rng.below(3) { text.push_char(char_of(codes[rng.below(codes.size)])) }
+  text
 }

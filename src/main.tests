@@ -7,23 +7,16 @@ import ./helpers { header, one_dispute, two_stations }
 import ./model
 
 // Runs the scene on a machine whose day.csv holds `two_stations`.
-fn with_tool(scene: fn()) {
+pub fn with_tool(scene: fn()) {
   scenarios.run(main, autostart: false, files: [("day.csv", two_stations)], scene)
 }
 
-fn refusal(exit_code: Int, message: Str) -> CommandResult {
+pub fn refusal(exit_code: Int, message: Str) -> CommandResult {
   CommandResult { exit_code, stderr: "contention: {message}\n" }
 }
 
-// Returns the report on these rows, which have to be accepted.
-fn report_on(rows: Str) -> Text {
-  result = run_command("-o day.ppm", input: header + rows)
-  expect result.exit_code == 0 and result.stdout == ""
-  result.stderr
-}
-
 // Returns the list for this input, in which all granted time has to have been requested.
-fn list_if_all_requested(input: Str) -> Text {
+pub fn list_if_all_requested(input: Str) -> Text {
   result = run_command("--disputes", input: input)
   expect result.exit_code == 0
   expect result.stderr.ends_with("All of the day's granted time was requested.\n")
@@ -82,161 +75,6 @@ test "time that wasn't requested is reported, and isn't drawn" with scenarios {
 
     idle: List<u8> = [0x14, 0x1b, 0x26]
     expect read_file_bytes("day.ppm") == concat(["P6\n1 1\n255\n", idle])
-  })
-}
-
-test "a pasted station's name doesn't hide a contest" with scenarios {
-  with_tool(() => {
-    expect report_on("Punta Arenas,Aqua,request,0,600\nPunta\u{a0}Arenas,Terra,request,300,900\n")
-      == """
-        row  station       requested  granted  contested
-          1  Punta Arenas      900 s      0 s      300 s
-
-        All of the day's granted time was requested.
-
-        """
-
-    rows = """
-      Punta Arenas,Aqua,request,0,600
-      Punta \u{200b} Arenas \u{200e},Terra,request,500,900
-      \u{feff}PUNTA\tARE\u{ad}NAS,Aura,request,880,1010
-      """
-    expect report_on(rows).contains("  1  Punta Arenas     1010 s      0 s      120 s\n\n")
-  })
-}
-
-test "a pasted mission's name isn't blamed for time that it requested" with scenarios {
-  with_tool(() => {
-    expect report_on("Troll,Landsat 9,request,0,600\nTroll,Landsat\u{a0}9\u{2060},grant,0,690\n")
-      .ends_with("picture:\n  Landsat 9: 90 s\n    Troll [600, 690), from 00:10:00\n")
-  })
-}
-
-test "an accent on a dotless i doesn't hide a contest" with scenarios {
-  rows = """
-    Río Grande,Aqua,request,0,600
-    Rı\u{301}o Grande,Terra,request,0,600
-    Rio Grande,Aura,request,0,600
-    """
-  with_tool(() => {
-    expect list_if_all_requested(header + rows) == """
-      Río Grande [0, 600), from 00:00:00, 600 s: open
-        Aqua: waiting
-        Terra: waiting
-
-      By mission:
-        Aqua: 0 s won, 0 s lost, 600 s waiting, 0 s double-booked, 0 s taken
-        Terra: 0 s won, 0 s lost, 600 s waiting, 0 s double-booked, 0 s taken
-
-      """
-  })
-}
-
-test "a mission isn't blamed for the kind of i under its accent" with scenarios {
-  rows = """
-    Troll,Período,request,0,600
-    Troll,Perı\u{301}odo,grant,0,300
-    Troll,PERİ\u{301}ODO,grant,300,600
-    Troll,Terra,request,200,700
-    """
-  with_tool(() => {
-    expect list_if_all_requested(header + rows) == """
-      Troll [200, 600), from 00:03:20, 400 s: settled
-        Período: won
-        Terra: lost
-
-      By mission:
-        Período: 400 s won, 0 s lost, 0 s waiting, 0 s double-booked, 0 s taken
-        Terra: 0 s won, 400 s lost, 0 s waiting, 0 s double-booked, 0 s taken
-
-      """
-  })
-}
-
-test "a name with an accent on any i is ordered as with a plain one" with scenarios {
-  rows = """
-    Nı\u{302}mes,Aqua,request,0,100
-    NÎMES,Terra,request,40,100
-    North Pole,Aqua,request,0,10
-    North Pole,Terra,request,0,10
-    Vịnh,Aqua,request,0,90
-    Vİ\u{323}NH,Terra,request,30,90
-    Vı\u{323}nh,Terra,grant,30,90
-    """
-  with_tool(() => {
-    expect list_if_all_requested(header + rows) == """
-      North Pole [0, 10), from 00:00:00, 10 s: open
-        Aqua: waiting
-        Terra: waiting
-      Nı\u{302}mes [40, 100), from 00:00:40, 60 s: open
-        Aqua: waiting
-        Terra: waiting
-      Vịnh [30, 90), from 00:00:30, 60 s: settled
-        Aqua: lost
-        Terra: won
-
-      By mission:
-        Aqua: 0 s won, 60 s lost, 70 s waiting, 0 s double-booked, 0 s taken
-        Terra: 60 s won, 0 s lost, 70 s waiting, 0 s double-booked, 0 s taken
-
-      """
-  })
-}
-
-test "a space, a hyphen and nothing make three names" with scenarios {
-  rows = """
-    SG 2,Aqua,request,0,600
-    SG\u{200b}2,Terra,request,300,1000
-    SG-2,Aura,request,100,1200
-    """
-  with_tool(() => {
-    expect report_on(rows) == """
-      row  station  requested  granted  contested
-        1  SG 2         600 s      0 s        0 s
-        2  SG-2        1100 s      0 s        0 s
-        3  SG\u{200b}2          700 s      0 s        0 s
-
-      All of the day's granted time was requested.
-
-      """
-  })
-}
-
-test "names are ordered by their characters' codes" with scenarios {
-  input = """
-    \u{feff}end,note,kind,mission,start,station
-    60,,request,Aqua,0,Évora
-    120,late,request,Aqua,0,Zurich
-    180,,request,Aqua,0,DSS-5
-    240,,request,Aqua,0,DSS-14
-    300,,request,Aqua,0,#Troll
-    90000,,grant,Aqua,90000,Inuvik
-
-    """
-  with_tool(() => {
-    write_file("day.csv", input.replace("\n", "\r\n"))
-    expect run_command("day.csv -o day.ppm --report /dev/stdout") == CommandResult {
-      stdout: """
-        row  station  requested  granted  contested
-          1  #Troll       300 s      0 s        0 s
-          2  DSS-14       240 s      0 s        0 s
-          3  DSS-5        180 s      0 s        0 s
-          4  Inuvik         0 s      0 s        0 s
-          5  Zurich       120 s      0 s        0 s
-          6  Évora         60 s      0 s        0 s
-
-        All of the day's granted time was requested.
-
-        """,
-    }
-  })
-}
-
-test "a name with nothing to see is blank" with scenarios {
-  rows = "Troll,Aqua,request,0,600\n\u{200b} \u{2060},Aqua,request,0,600\n"
-  with_tool(() => {
-    expect run_command("-o day.ppm", input: header + rows)
-      == refusal(1, "line 3: station: can't be blank")
   })
 }
 
