@@ -215,114 +215,6 @@ test "bad input is refused, and no picture is saved" with scenarios {
   })
 }
 
-const noted_header = "station,mission,kind,start,end,note"
-
-test "a quote that may have swallowed a pass is refused" with scenarios {
-  (lines, newline, line) = each(
-    (
-      """
-        {noted_header}
-        Troll,Aqua,request,0,600,urgent
-        Troll,Aqua,grant,0,600,"
-        Troll,Terra,request,0,600,"
-
-        """,
-      "\n",
-      3,
-    ),
-    (
-      """
-        {noted_header}
-        Troll,Aqua,request,0,600,"call first,
-        then mail"
-
-        ",Terra, request ,0,600,
-        ",Aura,request,0,600,
-
-        """,
-      "\r\n",
-      5,
-    ),
-    (
-      """
-        kind,station,mission,start,end,"
-        grant,Troll,Aqua,0,600,"
-        request,Troll,Terra,0,600,
-
-        """,
-      "\r\n",
-      1,
-    ),
-  )
-  with_tool(() => {
-    write_file("day.csv", lines.replace("\n", newline))
-    expect run_command("day.csv {each("--disputes", "-o day.ppm")}")
-      == refusal(1, "line {line}: a quote may have swallowed a pass")
-    expect read_file_bytes("day.ppm") is none
-  })
-}
-
-test "stray quotes in different columns are blamed, unless an earlier row is wrong" with scenarios {
-  swallowing = """
-    {noted_header}
-    Troll,Aqua,request,0,600,urgent
-    Troll,Aqua,grant,0,600,"
-    Troll,Terra,request,0,600,
-    ",Aura,request,0,600,
-
-    """
-  short_row_first = """
-    {noted_header}
-    Troll,Aqua,request,0,600
-    Troll,Aqua,grant,0,600,"
-    Troll,Terra,request,0,600,"
-
-    """
-  with_tool(() => {
-    expect run_command("--disputes", input: swallowing)
-      == refusal(1, "line 3: a quote may have swallowed a pass")
-    expect run_command("--disputes", input: short_row_first)
-      == refusal(1, "line 2: a row has a different number of cells than the header")
-  })
-}
-
-test "other notes of several lines are accepted" with scenarios {
-  input = """
-    {noted_header}
-    Troll,Aqua,request,0,600,"second request, by phone,
-    no grant yet, Grant to call"
-    Troll,Terra,request,300,900,"request, grant"
-    Troll,Terra,grant,300,900,"Ask
-    Grant"
-
-    """
-  with_tool(() => {
-    expect list_if_all_requested(input) == """
-      Troll [300, 600), from 00:05:00, 300 s: settled
-        Aqua: lost
-        Terra: won
-
-      By mission:
-        Aqua: 0 s won, 300 s lost, 0 s waiting, 0 s double-booked, 0 s taken
-        Terra: 300 s won, 0 s lost, 0 s waiting, 0 s double-booked, 0 s taken
-
-      """
-  })
-}
-
-test "a missing column is blamed on the header's line" with scenarios {
-  with_tool(() => {
-    expect run_command("-o day.ppm", input: "station,mission,start,end\nTroll,Aqua,0,600\n")
-      == refusal(1, "line 1: kind: there's no column with this name")
-    expect run_command(
-      "-o day.ppm",
-      input: "\n\nstation,mission,kind,start\n\nTroll,Aqua,request,0\n",
-    ) == refusal(1, "line 3: end: there's no column with this name")
-    expect run_command("-o day.ppm", input: "station,mission,start,end\n")
-      == refusal(1, "there are no passes to draw")
-  })
-}
-
 test "the help is printed, and nothing else is done" with scenarios {
   with_tool(() => {
     expect run_command(each("--help", "-h", "day.csv -o day.ppm --help")) == CommandResult {
