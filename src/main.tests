@@ -14,6 +14,9 @@ pub fn refusal(exit_code: Int, message: Str) -> CommandResult {
   CommandResult { exit_code, stderr: "contention: {message}\n" }
 }
 
+// Returns the option that asks for a picture or a list, and its name. The test runs once for each.
+pub fn each_product() -> (Text, Text) { each(("", "picture"), ("--disputes", "list")) }
+
 // Returns the list for this input, in which all granted time has to have been requested.
 pub fn list_if_all_requested(input: Str) -> Text {
   result = run_command("--disputes", input: input)
@@ -102,34 +105,17 @@ test "the list takes the picture's place, and the report stays the same" with sc
   })
 }
 
-test "the list can't overwrite the input" with scenarios {
+test "bad input is refused, and no picture or list is saved" with scenarios {
   with_tool(() => {
-    expect run_command("day.csv --disputes -o day.csv")
-      == refusal(2, "the list would overwrite the input")
-    expect read_file("day.csv") == two_stations
-  })
-}
-
-test "bad input is refused, and no list is saved" with scenarios {
-  with_tool(() => {
-    expect run_command("--disputes -o day.txt", input: header + "Troll,Aqua,grant,2,1")
+    (option, _) = each_product()
+    expect run_command("{option} -o day.out", input: header + "Troll,Aqua,grant,2,1")
       == refusal(1, "line 2: the end is before the start")
-    expect run_command("--disputes -o day.txt", input: header)
+    expect run_command("{option} -o day.out", input: each("", header))
       == refusal(1, "there are no passes to draw")
-    expect read_file_bytes("day.txt") is none
-  })
-}
-
-test "bad input is refused, and no picture is saved" with scenarios {
-  with_tool(() => {
-    expect run_command("-o day.ppm", input: header + "Troll,Aqua,grant,2,1")
-      == refusal(1, "line 2: the end is before the start")
-    expect run_command("-o day.ppm", input: each("", header))
-      == refusal(1, "there are no passes to draw")
-    expect run_command("-o day.ppm", input: [0xff]) == refusal(1, "the input isn't UTF-8")
-    expect run_command("night.csv -o day.ppm")
+    expect run_command("{option} -o day.out", input: [0xff]) == refusal(1, "the input isn't UTF-8")
+    expect run_command("night.csv {option} -o day.out")
       == refusal(2, "\"night.csv\": no such file or folder")
-    expect read_file_bytes("day.ppm") is none
+    expect read_file_bytes("day.out") is none
   })
 }
 
@@ -163,10 +149,11 @@ test "options are checked" with scenarios {
   })
 }
 
-test "the picture can't overwrite the input" with scenarios {
+test "the picture or list can't overwrite the input" with scenarios {
   with_tool(() => {
-    expect run_command("day.csv -o ./day.csv")
-      == refusal(2, "the picture would overwrite the input")
+    (option, product) = each_product()
+    expect run_command("day.csv {option} -o {each("day.csv", "./day.csv")}")
+      == refusal(2, "the {product} would overwrite the input")
     expect read_file("day.csv") == two_stations
   })
 }
@@ -183,7 +170,7 @@ test "a picture or list that can't be saved is an error" with scenarios {
   with_tool(() => {
     // The code is the same whatever is in the way, and wherever the passes come from.
     out = each_blocked_path()
-    (option, product) = each(("", "picture"), ("--disputes", "list"))
+    (option, product) = each_product()
     result = run_command("{each("day.csv", "")} {option} -o {out}", input: two_stations)
     expect result.exit_code == 3
     expect result.stderr.contains("contention: can't write the {product}: ")
@@ -328,7 +315,7 @@ test "the report can't share a file with the picture or list, even a new one" wi
   with_tool(() => {
     if each(false, true) { write_file("day.out", old_report) }
     before = read_file("day.out")
-    (option, product) = each(("", "picture"), ("--disputes", "list"))
+    (option, product) = each_product()
     expect run_command("day.csv {option} -o day.out --report {each("day.out", "./day.out")}")
       == refusal(2, "the {product} and the report would go to the same file")
     expect read_file("day.out") == before
@@ -380,7 +367,7 @@ test "if the report can't be saved, no picture or list goes out" with scenarios 
 test "if only the picture or list fails, the new report stays" with scenarios {
   with_tool(() => {
     write_file("report.txt", old_report)
-    (option, product) = each(("", "picture"), ("--disputes", "list"))
+    (option, product) = each_product()
     result = run_command("day.csv {option} -o {each_blocked_path()} --report report.txt")
     expect result.exit_code == 3
     expect result.stderr.contains("contention: can't write the {product}: ")
