@@ -21,6 +21,8 @@ pub const one_dispute = header + """
   Troll,Terra,grant,600,900
   """
 
+pub const old_report = "yesterday's report, which is longer than today's\n".repeat(20)
+
 // Returns why this input is refused, or "accepted".
 pub fn mistake_in(text: Str) -> Text {
   _ = schedule.read(text) catch e { return "line {e.line}: {e.message}" }

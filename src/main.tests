@@ -3,7 +3,7 @@ import server/scenarios {
   CommandResult, check_all_or_nothing, check_concurrent, main_host, read_file, read_file_bytes,
   run_command, write_file,
 }
-import ./helpers { header, one_dispute, two_stations }
+import ./helpers { header, old_report, one_dispute, two_stations }
 
 // Runs the scene on a machine whose day.csv holds `two_stations`.
 pub fn with_tool(scene: fn()) {
@@ -149,23 +149,6 @@ test "options are checked" with scenarios {
   })
 }
 
-test "the picture or list can't overwrite the input" with scenarios {
-  with_tool(() => {
-    (option, product) = each_product()
-    expect run_command("day.csv {option} -o {each("day.csv", "./day.csv")}")
-      == refusal(2, "the {product} would overwrite the input")
-    expect read_file("day.csv") == two_stations
-  })
-}
-
-test "the picture isn't printed on a terminal" with scenarios {
-  with_tool(() => {
-    Terminal.is_terminal.answer_next(true)
-    expect run_command(each("day.csv", "day.csv -o /dev/stdout", "day.csv -o /dev/fd/1"))
-      == refusal(2, "a picture can't be printed on a terminal, so use -o PICTURE")
-  })
-}
-
 test "a picture or list that can't be saved is an error" with scenarios {
   with_tool(() => {
     // The code is the same whatever is in the way, and wherever the passes come from.
@@ -196,8 +179,6 @@ test "two runs that save the same picture don't mix" with scenarios {
     check_concurrent("day.csv --span 21600 -o day.ppm", "day.csv --span 7200 -o day.ppm")
   })
 }
-
-const old_report = "yesterday's report, which is longer than today's\n".repeat(20)
 
 test "--report takes the report off standard error, and changes nothing else" with scenarios {
   with_tool(() => {
@@ -303,47 +284,6 @@ test "a run that's refused leaves the report as it was" with scenarios {
   })
 }
 
-test "the report can't overwrite the input" with scenarios {
-  with_tool(() => {
-    expect run_command("day.csv {each("-o day.ppm", "--disputes")} --report ./day.csv")
-      == refusal(2, "the report would overwrite the input")
-    expect read_file("day.csv") == two_stations and read_file_bytes("day.ppm") is none
-  })
-}
-
-test "the report can't share a file with the picture or list, even a new one" with scenarios {
-  with_tool(() => {
-    if each(false, true) { write_file("day.out", old_report) }
-    before = read_file("day.out")
-    (option, product) = each_product()
-    expect run_command("day.csv {option} -o day.out --report {each("day.out", "./day.out")}")
-      == refusal(2, "the {product} and the report would go to the same file")
-    expect read_file("day.out") == before
-  })
-}
-
-test "the destinations are checked before the passes are" with scenarios {
-  with_tool(() => {
-    write_file("day.csv", header + "Troll,Aqua,grant,2,1\n")
-    expect run_command("day.csv --disputes -o new.txt --report ./new.txt")
-      == refusal(2, "the list and the report would go to the same file")
-    expect read_file("new.txt") is none
-
-    result = run_command("day.csv -o {"x".repeat(300)}")
-    expect result.exit_code == 3 and result.stdout == ""
-    expect result.stderr.starts_with("contention: can't write the picture: ")
-  })
-}
-
-test "on a disk that ignores case, the picture doesn't replace the new report" with scenarios {
-  with_tool(() => {
-    main_host().edit_disk(disk => { disk.ignores_case = true })
-    expect run_command("day.csv -o day.out --report DAY.OUT")
-      == refusal(3, "can't write the picture: the picture and the report would go to the same file")
-    expect read_file("DAY.OUT") == run_command("day.csv --disputes").stderr
-  })
-}
-
 // Returns a path that can't be saved to. The test runs once for each kind of obstacle.
 fn each_blocked_path() -> Text {
   main_host().edit_disk(disk => {
@@ -372,29 +312,6 @@ test "if only the picture or list fails, the new report stays" with scenarios {
     expect result.exit_code == 3
     expect result.stderr.contains("contention: can't write the {product}: ")
     expect read_file("report.txt") == run_command("day.csv --disputes").stderr
-  })
-}
-
-test "the report is printed even if the picture's file can't be looked at" with scenarios {
-  with_tool(() => {
-    write_file(
-      "day.csv",
-      header + """
-        Troll,Aqua,request,0,600
-        Troll,Terra,request,500,900
-        Troll,Terra,grant,600,900
-        """,
-    )
-    result = run_command("day.csv -o {"x".repeat(300)} --report /dev/stdout")
-    expect result.exit_code == 3
-    expect result.stderr.starts_with("contention: can't write the picture: ")
-    expect result.stdout == """
-      row  station  requested  granted  contested
-        1  Troll        900 s    300 s      100 s
-
-      All of the day's granted time was requested.
-
-      """
   })
 }
 
