@@ -1,37 +1,28 @@
 #!/bin/sh
-# However the built program, $PROGRAM, is given a file of passes, and however the picture, the
-# list or the report is sent to that same file, it refuses and leaves the file as it was. It runs in
-# an empty folder.
+# However the built program is given a file of passes, and however the picture, the list or the
+# report is sent to that same file, it refuses and leaves the file as it was.
 set -eu
+. "$(dirname "$0")/helpers.sh"
 
 # The first line is blank, so that a script can read it and leave the passes.
 printf '\nstation,mission,kind,start,end\nTroll,Aqua,request,0,43200\n' > original.csv
 cp original.csv day.csv
 ln day.csv hard.csv
 ln -s day.csv soft.csv
-"$PROGRAM" day.csv > expected.ppm 2> report
-"$PROGRAM" day.csv --disputes > expected.txt 2> report
+contention day.csv > expected.ppm 2> report
+contention day.csv --disputes > expected.txt 2> report
 
-named() { "$PROGRAM" day.csv "$@"; }
-linked() { "$PROGRAM" soft.csv "$@"; }
-redirected() { "$PROGRAM" "$@" < day.csv; }
-redirected_and_named() { "$PROGRAM" /dev/stdin "$@" < day.csv; }
-open_for_writing() { "$PROGRAM" "$@" <> day.csv; }
-partly_read() { { read -r _; "$PROGRAM" "$@"; } < day.csv; }
+named() { contention day.csv "$@"; }
+linked() { contention soft.csv "$@"; }
+redirected() { contention "$@" < day.csv; }
+redirected_and_named() { contention /dev/stdin "$@" < day.csv; }
+open_for_writing() { contention "$@" <> day.csv; }
+partly_read() { { read -r _; contention "$@"; } < day.csv; }
 
-failures=0
 expect_refusal() {
-  code=0
-  eval "$2" 2> report || code=$?
-  if [ "$code" != 2 ] || ! grep -q "the $1 would overwrite the input" report || ! cmp -s original.csv day.csv; then
-    echo "$2: exit code $code"
-    failures=$((failures + 1))
-  fi
-
-  # A save replaces the file, which would part it from its hard link.
-  cp original.csv day.csv
-  ln -f day.csv hard.csv
-  ln -sf day.csv soft.csv
+  expect_exit 2 "$2 2> report"
+  grep -q "the $1 would overwrite the input" report || wrong 'it gave another reason'
+  cmp -s original.csv day.csv || wrong 'it changed the input'
 }
 
 for way_in in named linked redirected redirected_and_named open_for_writing partly_read; do
@@ -59,8 +50,6 @@ for way_in in named linked redirected redirected_and_named open_for_writing part
   cmp report saved.txt
 done
 
-test "$failures" = 0
-
 # A device can be both input and output, since it keeps nothing that could be lost.
-"$PROGRAM" < /dev/null > /dev/null 2> report || true
+expect_exit 1 'contention < /dev/null > /dev/null 2> report'
 grep -q 'there are no passes to draw' report

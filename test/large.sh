@@ -1,6 +1,7 @@
 #!/bin/sh
-# Runs the built program, $PROGRAM, on large inputs. It runs in an empty folder.
+# Runs the built program on large inputs.
 set -eu
+. "$(dirname "$0")/helpers.sh"
 
 # Checks that the picture on standard input has this width and height, and that many pixels.
 expect_size() {
@@ -19,18 +20,18 @@ awk 'BEGIN {
     printf "s%d,m%d,%s,%d,%d\n", i % 200, int(i / 200) % 50, i % 3 ? "request" : "grant", start, start + i % 601
   }
 }' > busy.csv
-"$PROGRAM" busy.csv 2> report | expect_size 1440 8000
+contention busy.csv 2> report | expect_size 1440 8000
 
 # 100,000 missions that want one antenna all day, in the widest and tallest row.
 awk 'BEGIN {
   print "station,mission,kind,start,end"
   for (i = 0; i < 100000; i++) printf "Troll,m%d,request,0,86400\n", i
 }' > crowded.csv
-"$PROGRAM" crowded.csv --span 1 --row-height 1000 2> report | expect_size 86400 1000
+contention crowded.csv --span 1 --row-height 1000 2> report | expect_size 86400 1000
 grep -Eq '^ +1 +Troll +86400 s +0 s +86400 s$' report
 
 # They make one entry, and each has its totals.
-"$PROGRAM" crowded.csv --disputes 2> report > list
+contention crowded.csv --disputes 2> report > list
 test "$(head -n 1 list)" = 'Troll [0, 86400), from 00:00:00, 86400 s: open'
 test "$(grep -c '^  m[0-9]*: waiting$' list)" = 100000
 test "$(grep -c ': 0 s won, 0 s lost, 86400 s waiting, 0 s double-booked, 0 s taken$' list)" = 100000
@@ -44,7 +45,7 @@ awk 'BEGIN {
     printf "s%d,m%d,%s,%d,%d\n", i % 20, i * 31 % 997 % 50, i % 3 ? "request" : "grant", start, start + i % 7
   }
 }' > short.csv
-"$PROGRAM" short.csv --disputes 2> report > list
+contention short.csv --disputes 2> report > list
 awk '
   FILENAME == "report" {
     if (NF == 8 && $8 == "s") sums["contested " $2] -= $7
@@ -69,9 +70,9 @@ awk '
   }' report list
 
 # Their report of 10 MB is the same when it's saved, or printed through a pipe.
-"$PROGRAM" short.csv --disputes --report saved | cmp - list
+contention short.csv --disputes --report saved | cmp - list
 cmp report saved
-"$PROGRAM" short.csv -o /dev/null --report /dev/stdout | cmp - report
+contention short.csv -o /dev/null --report /dev/stdout | cmp - report
 
 # 40,000 nested requests make a list of over a billion lines. The picture and the report don't wait
 # for it, and it starts to arrive at once.
@@ -79,6 +80,6 @@ awk 'BEGIN {
   print "station,mission,kind,start,end"
   for (i = 0; i < 40000; i++) printf "Troll,m%d,request,%d,%d\n", i, i, 86400 - i
 }' > nested.csv
-"$PROGRAM" nested.csv 2> report | expect_size 1440 40
-{ "$PROGRAM" nested.csv --disputes 2> report || echo $? > code; } | head -n 1 > list
+contention nested.csv 2> report | expect_size 1440 40
+{ contention nested.csv --disputes 2> report || echo $? > code; } | head -n 1 > list
 test "$(cat code list)" = "$(printf '141\nTroll [1, 2), from 00:00:01, 1 s: open')"
