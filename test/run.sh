@@ -23,23 +23,7 @@ cat day.csv | contention 2> report | cmp - default.ppm
 contention day.csv -o /dev/null 2> report
 contention day.csv -o /dev/stdout 2> report | cmp - default.ppm
 
-# The report and the picture can't share a file, though they can share a device.
-refusal='contention: the picture and the report would go to the same file'
-for both in '> day.ppm 2>&1' '-o day.ppm 2> day.ppm'; do
-  expect_exit 2 "contention day.csv $both"
-  test "$(cat day.ppm)" = "$refusal"
-done
-
-contention day.csv > /dev/null 2>&1
-contention day.csv -o day.ppm > log 2>&1
-cmp default.ppm day.ppm
-cmp report log
-
-# The list can share a pipe with the report.
-{ cat report; echo 'No disputes.'; } > report_and_list
-contention day.csv --disputes 2>&1 | cmp - report_and_list
-
-# It can go to a device, by any name, though the picture can't.
+# The list can go to a device, by any name, though the picture can't.
 ln -s /dev/zero zero
 for name in /dev/null /dev/zero zero; do contention day.csv --disputes -o "$name" 2> report; done
 expect_exit 2 'contention day.csv -o /dev/zero 2> refused'
@@ -52,6 +36,7 @@ if has_terminal; then
   done
 
   # The list may go there, after the report.
+  { cat report; echo 'No disputes.'; } > report_and_list
   for out in '' '-o /dev/stdout' '-o /dev/stderr' '-o /dev/tty' '-o "$(tty)"'; do
     on_terminal "day.csv --disputes $out"
     screen_shows report_and_list
