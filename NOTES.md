@@ -52,26 +52,18 @@
 - A pass that lies wholly outside the day is counted in the report, and its station still has a row.
 
 ### Destinations
-- No picture, list or saved report is ever written to the input file, whether that's named or
-  redirected. A shell's `>` still empties the file before the command starts.
-- The destinations are checked before the input is read, so their refusals come before any about the
-  passes. So does the failure of an `-o` that can't be looked at, unless there's a `--report` to
-  save first.
+- An `-o` that can't be looked at fails before the input is read. With `--report`, it fails once the
+  report is saved, which happens whatever keeps the picture or list from being written.
 - A refusal goes to standard error, even if that's the shared file. If the picture, standard error
   and REPORT are all one file, it names standard error and not the report.
-- Two names for a file that doesn't exist yet count as one file, and it isn't created. So do
-  `--report /dev/stdout` and a picture or list that's printed to a regular file. Where two names
-  only turn out to be one file once the report is saved, as on a disk that ignores case, the picture
-  or list fails with 3.
+- Rule 7 covers a file that doesn't exist yet, which the refused run doesn't create. It also refuses
+  `--report /dev/stdout` when the picture or list is printed to a regular file. Where two names only
+  turn out to be one file once the report is saved, as on a disk that ignores case, the picture or
+  list fails with 3.
 - Standard error may be REPORT's file, but an error that comes after the save is then lost with the
   old file.
 - Without `--report`, the report may be appended to the input, as by `2>> day.csv`, since a refusal
   would land there too.
-- A run goes on when it can't see where a stream leads, as when the file's full path is over 4,096
-  bytes long, since refusing would also stop runs that use two files. There `> day.ppm 2>&1` spoils
-  the picture, with exit 0.
-- For the picture, an `-o` that names a character device other than /dev/null is refused, since it
-  may be a terminal. For the list, a device that's out of the program's reach fails with 3.
 - A report that can't be written exits with 3 even if the cause is a reader who closed the pipe.
 - A named pipe is waited on until it has a reader. One that `--report` and `-o` share is opened just
   once, and if its reader leaves early the run fails with 3. With `-o p 2> p`, `-o` still opens it

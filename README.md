@@ -1,92 +1,42 @@
 # Station Contention Picture
 
-Draws a day of satellite downlink passes as a PPM timeline, so that a glance shows where two
-missions wanted the same ground-station antenna. It can also list who they were, and who got it.
+This command is for operators of shared ground-station antennas who have to settle disputes over a
+day's satellite passes. It reads what each mission requested and was granted, and draws the day as a
+PPM picture, in which red shows where two missions wanted the same antenna. It can also list who
+they were, and who got it.
 
-## Running it
+## Drawing a day
+
+The passes are CSV, with a line for each request or grant, and times in seconds from midnight. From
+the project's folder, this builds the command and draws a small day:
 
     stet build
-    tmp/main sample/day.csv -o day.ppm
+    cat > tmp/day.csv <<END
+    station,mission,kind,start,end
+    Troll,Aqua,request,3600,10800
+    Troll,Aqua,grant,3600,9000
+    Troll,Terra,request,7200,14400
+    Kiruna,Terra,request,36000,43200
+    Kiruna,Terra,grant,36000,43260
+    END
+    tmp/main tmp/day.csv -o tmp/day.ppm
 
-That saves a picture of 1440 by 160 pixels, and prints a report on standard error:
+The picture, tmp/day.ppm, has a row for each station and a pixel column for each minute. Troll's row
+is mint from 01:00, when Aqua was granted the time that it requested. It's red from 02:00, when
+Terra wanted the antenna too, and blue from 03:00 to 04:00, when Terra's request wasn't granted.
 
-    row  station   requested  granted  contested
-      1  Inuvik       5730 s   4900 s        0 s
-      2  Kiruna       6770 s   4310 s      880 s
-      3  Svalbard     8130 s   6540 s      590 s
-      4  Troll        8650 s   5690 s      210 s
+The picture has no labels, so the command also writes a report on standard error. That names the
+rows, and lists any time that a mission was granted without requesting it:
+
+    row  station  requested  granted  contested
+      1  Kiruna      7200 s   7200 s        0 s
+      2  Troll      10800 s   5400 s     3600 s
 
     Granted without a request, and left out of the picture:
-      Aqua: 90 s
-        Troll [9610, 9700), from 02:40:10
+      Terra: 60 s
+        Kiruna [43200, 43260), from 12:00:00
 
-The totals are of the antenna's time, so overlapping passes count once. Granted and contested time
-are parts of the requested time, and a second can be both. If any second was granted to two or more
-missions, requested or not, the report goes on to give those stations' totals:
-
-    Granted to two or more missions at once:
-      Troll: 300 s
-
-With no file it reads standard input, and with no `-o` it writes to standard output. It exits with 1
-for bad input, 2 for a bad option or a file that can't be read, and 3 if it can't write, even the
-help. If the picture's reader closes the pipe, as `head` does, it stops with 141.
-
-It also exits with 2, and writes neither report nor picture, if the two would go to the same regular
-file, as with `> day.ppm 2>&1`. They can share a pipe or /dev/null. It can't tell if the system
-won't show it where a stream leads, as for a file whose path is very long.
-
-## Saving the report
-
-    tmp/main sample/day.csv -o day.ppm --report day.txt
-
-That saves the report in day.txt in place of writing it on standard error. It works for the picture
-and for `--disputes`, with or without `-o`.
-- The file is created or replaced. It's saved whole or left as it was, and a run that's refused for
-  its options or its input doesn't touch it.
-- Errors stay on standard error. A run that succeeds writes nothing there but the system's own
-  warnings, about hard links, attributes or a path that it can't follow. They're no part of the
-  report.
-- A warning would spoil the picture, so `> day.ppm 2>&1` exits with 2 here too, before anything is
-  read or saved: "the picture and standard error would go to the same file". The list may share that
-  file.
-- The report comes first. If it can't be saved, the run exits with 3 and writes no picture or list.
-  If only the picture or list fails, the new report stays.
-- The run exits with 2 if the report would overwrite the input, named or redirected, or would share
-  a regular file with the picture or list.
-- The report can share a named pipe with the picture or list, by one name or two. With
-  `--report p -o p`, its reader gets the report and then the rest.
-- `--report /dev/stdout` prints the report, and /dev/null or a terminal takes it too. Any other
-  device, or a link to /dev/null, may fail with 3.
-
-## The input
-
-It's CSV, with a line for each request or grant:
-
-    station,mission,kind,start,end
-    Troll,Aqua,request,8930,9610
-    Troll,Aqua,grant,8930,9700
-
-Times are whole seconds from the start of the day. A pass includes its start but not its end, and is
-clipped to the day, which is [0, 86400). Time outside the day isn't checked, even in a pass that runs
-past midnight. So a request of [86000, 86400) with a grant of [86000, 90000) gets no mention.
-
-A quoted cell may have several lines, but two stray quotes, such as ditto marks, make one cell of
-the passes between them. So a cell that holds a line break is cut at its commas and line breaks (LF
-or CR LF). If any piece is just `request` or `grant`, ignoring spaces and tabs around it, the input
-is refused with "line 3: a quote may have swallowed a pass". That's the line where the cell's row
-starts. This holds in every column, and in the header.
-
-Two names are the same station or mission, shown as it was first spelled, if they differ only in:
-- case, or how an accent is encoded
-- which of i, ı, I and İ they have, whatever accents it carries. `Rio` and `Río` stay apart.
-- these invisible characters, wherever they stand: U+00AD, U+200B to U+200F, U+202A to U+202E,
-  U+2060 and U+FEFF
-- white space, such as tabs and no-break spaces. It's dropped from a name's ends, and any run of it
-  inside a name counts as one plain space.
-
-A name that this leaves blank is refused. Nothing else is merged: `SG 2`, `SG2` and `SG-2` are three
-stations, and letters of different alphabets stay apart even if they look alike. Such names get a
-row each, and no contest between them is shown.
+There's a busier day to try in sample/day.csv, and `tmp/main --help` lists the options.
 
 ## The picture
 
@@ -105,21 +55,35 @@ light.
 The bottom tenth of each row is a gray ruler of hours, on which those that start at 00, 06, 12 and
 18 are lighter. A row of under 10 pixels has no ruler.
 
+## The report
+
+The totals are of the antenna's time, so overlapping passes count once. Granted and contested time
+are parts of the requested time, and a second can be both. If any second was granted to two or more
+missions, requested or not, the report goes on to give those stations' totals, like this:
+
+    Granted to two or more missions at once:
+      Troll: 300 s
+
+To save the report in place of writing it on standard error, add `--report`:
+
+    tmp/main tmp/day.csv -o tmp/day.ppm --report tmp/day.txt
+
 ## The list of disputes
 
-    tmp/main sample/day.csv --disputes
+    tmp/main tmp/day.csv --disputes
 
-That writes a list in place of the picture, after the same report. Here's part of it:
+That writes the same report, and then this list in place of the picture:
 
-    Troll [9400, 9610), from 02:36:40, 210 s: settled
+    Troll [7200, 9000), from 02:00:00, 1800 s: settled
       Aqua: won
-      Sentinel-2: lost
-    Troll [9610, 9700), from 02:40:10, 90 s: misgranted
-      Aqua: taken
-      Sentinel-2: lost
+      Terra: lost
+    Troll [9000, 10800), from 02:30:00, 1800 s: open
+      Aqua: waiting
+      Terra: waiting
 
     By mission:
-      Aqua: 210 s won, 1110 s lost, 0 s waiting, 0 s double-booked, 90 s taken
+      Aqua: 1800 s won, 0 s lost, 1800 s waiting, 0 s double-booked, 0 s taken
+      Terra: 0 s won, 1800 s lost, 1800 s waiting, 0 s double-booked, 0 s taken
 
 A second is in dispute at a station when two or more missions each requested it or were granted it
 there. An entry is a longest unbroken stretch in which the same missions have the same parts.
@@ -141,17 +105,83 @@ mission's totals cover all stations. With no entries, the list is `No disputes.`
 | `double-booked` | requested it, and both it and another were granted it |
 | `taken` | was granted it without requesting it |
 
-The list goes where the picture would, with the same safeguards and exit codes, and disputes are no
-error. It may also go to a terminal or another device, or with `--report` to standard error's file.
-`-o` is only sure to reach terminals, /dev/null and the devices in package.stet, so use the shell's
-`>` for any other. `--span` and `--row-height` are checked, but don't change the list.
+`--span` and `--row-height` are checked, but don't change the list.
 
-## Limits
-- There are no comments. A line that starts with `#` is a pass like any other.
-- A file that's cut short may go unnoticed, as when its last line ends in `0,6` in place of `0,600`.
-- Saving replaces a file, so it needs a writable folder, and may change the file's owner or fail
-  over its group.
-- Extra headings that differ only in spaces, such as `note, note`, aren't repeats.
+## The input
+
+The header names the columns `station`, `mission`, `kind`, `start` and `end`. A kind is `request` or
+`grant`, and times are whole seconds from the start of the day. A pass includes its start but not
+its end, and is clipped to the day, which is [0, 86400). Time outside the day isn't checked, even in
+a pass that runs past midnight. So a request of [86000, 86400) with a grant of [86000, 90000) gets
+no mention.
+
+Two names are the same station or mission, shown as it was first spelled, if they differ only in:
+- case, or how an accent is encoded
+- which of i, ı, I and İ they have, whatever accents it carries. `Rio` and `Río` stay apart.
+- these invisible characters, wherever they stand: U+00AD, U+200B to U+200F, U+202A to U+202E,
+  U+2060 and U+FEFF
+- white space, such as tabs and no-break spaces. It's dropped from a name's ends, and any run of it
+  inside a name counts as one plain space.
+
+A name that this leaves blank is refused. Nothing else is merged: `SG 2`, `SG2` and `SG-2` are three
+stations, and letters of different alphabets stay apart even if they look alike. Such names get a
+row each, and no contest between them is shown.
+
+A quoted cell may have several lines, but two stray quotes, such as ditto marks, make one cell of
+the passes between them. So a cell that holds a line break is cut at its commas and line breaks (LF
+or CR LF). If any piece is just `request` or `grant`, ignoring spaces and tabs around it, the input
+is refused with "line 3: a quote may have swallowed a pass". That's the line where the cell's row
+starts. This holds in every column, and in the header.
+
+The input has no comments, so a line that starts with `#` is a pass like any other. Extra headings
+that differ only in spaces, such as `note, note`, aren't repeats. A file that's cut short may go
+unnoticed, as when its last line ends in `0,6` in place of `0,600`.
+
+## Destinations and exit codes
+
+With no file the command reads standard input. The picture or list goes to the file that `-o` names,
+or else to standard output. The report goes to the file that `--report` names, or else to standard
+error.
+
+| Exit code | What happened |
+|-|-|
+| 0 | The run succeeded. Disputes are no error. |
+| 1 | The input has a mistake. |
+| 2 | An option is wrong, the input can't be read, or a destination is refused. |
+| 3 | The report, the picture, the list or the help couldn't be written. |
+| 141 | The reader of a printed picture, list or help closed the pipe, as `head` does. |
+
+**The report comes first.** If it can't be written, no picture or list goes out. If only the picture
+or list fails, the new report stays.
+
+**A file is saved whole or left as it was,** and a run that's refused for its options or its input
+doesn't touch it. Saving replaces the file, so it needs a writable folder, and may change the file's
+owner or fail over its group.
+
+**These destinations are refused with 2,** before anything is read or saved:
+- The picture, the list or a saved report would overwrite the input, named or redirected.
+- The picture or list would go to the same regular file as the report, as with `> day.ppm 2>&1`.
+- The picture would go to standard error's regular file, even with `--report`, since a warning would
+  spoil it. With `--report`, the list may share that file.
+- The picture would go to a terminal. If `-o` names a character device other than /dev/null or
+  standard output, that's refused too, since it may be one.
+
+Those checks can't see where piped passes came from, so they won't stop
+`cat day.csv | tmp/main -o day.csv`, and a shell's `>` empties a file before the command starts. Nor
+do they cover a stream whose file the system won't show, as when its full path is over 4,096 bytes
+long. That run goes on, so there `> day.ppm 2>&1` spoils the picture, with exit code 0.
+
+**Pipes and devices work too.**
+- The report can share a pipe or /dev/null with the picture or list. That includes a named pipe, by
+  one name or two. With `--report p -o p`, its reader gets the report and then the rest.
+- `--report /dev/stdout` prints the report, and /dev/null or a terminal takes it too. Any other
+  device, or a link to /dev/null, may fail with 3.
+- The list may go to a terminal or another device. `-o` is only sure to reach terminals, /dev/null
+  and the devices in package.stet. Any other may fail with 3, so use the shell's `>` for it.
+
+**Errors stay on standard error, even with `--report`.** A run that succeeds then writes nothing
+there but the system's own warnings, about hard links, attributes or a path that it can't follow.
+They're no part of the report.
 
 ## What's proved, and what's tested
 
@@ -207,11 +237,18 @@ ones, at spans from a second to a day and in rows of many heights.
 - That each output goes where it was asked to, with nothing added, that a saved file is whole or
   left as it was, that `--report` leaves standard error to errors and warnings, and the exit codes.
 
-Checked on every run, and tested: the options' ranges, that neither picture nor list is going to the
-input file or the report's file, that `--report` doesn't name the input, and that the picture isn't
-going to a terminal or to standard error's file. The checks on files can't see where piped passes
-came from, so they won't stop `cat day.csv | tmp/main -o day.csv`. Nor do they cover a stream whose
-file the system won't show.
+The options' ranges and the refusals of destinations are checked on every run, and tested.
 
 A million passes at 200 stations take about a second, or three with their list of 235 MB. A longer
 list takes longer, but no more memory.
+
+## Finding your way in the code
+
+src/main.stet is the command, and a module's tests are beside it. The input goes through `rows`,
+`reading` and `schedule`, and then `timeline` and `disputes` work out who wanted and held each
+second. `picture`, `report` and `listing` make the three outputs. `safeguards` checks where they're
+going, and `destinations` sends them there. The scripts in test/ try the built command on real files
+and pipes, and NOTES.md has the rules that must always hold. To check all of it, run these:
+
+    stet prove --thorough
+    stet test --thorough --scripts
